@@ -1,0 +1,14 @@
+# Notes
+
+## Open questions
+- **How are backups named?** SPEC.md speaks of both nights and backups. Here they're the backups that exist now, numbered from 0, oldest first, with no gaps. So a missed night has no number, a run's length is its count of backups, and after a real deletion the caller renumbers and builds a new forecaster.
+- **What's suggested when nothing is wanted?** For zero bytes or fewer, the answer is that no deletion is needed. Suggesting the oldest single backup would fit SPEC.md too, but would lose a backup for nothing.
+- **Can a proposed deletion be several runs?** Taken as yes, since adding up the prices of runs that touch or overlap gives the wrong answer.
+
+## Rules that must always hold
+1. A chunk counts as freed only when every backup that holds it is gone, and then it counts once.
+2. Every total is exact to the byte.
+3. A suggested run never includes a protected backup.
+4. A suggested run frees at least what I asked for.
+5. If any run would do, I'm offered one, and no shorter run would do.
+6. Among equally short runs that free enough, I'm offered the oldest.
