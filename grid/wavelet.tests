@@ -1,0 +1,41 @@
+import random
+
+fn plain_weight_below(entries: [Entry], limit: Int) -> Int {
+  entries.sum(entry => if entry.value < limit { entry.weight } else { 0 })
+}
+
+// Each weight is a different power of two, so a total shows exactly which entries were counted.
+test "every range and limit of a short list" (seed: u64) {
+  var rng = random.new(seed)
+  max_limit = 1 + rng.below(9)
+  entries =
+    List.filled_by(rng.below(12), i => Entry { value: rng.below(max_limit), weight: 1 << i })
+  wavelet = Wavelet.new(entries, max_limit)
+  for end in 0..=entries.size {
+    for start in 0..=end {
+      for limit in 0..=max_limit {
+        expected = plain_weight_below(entries[start..end], limit)
+        expect wavelet.weight_below(start, end, limit) == expected
+      }
+    }
+  }
+}
+
+test "a list of many blocks, with values up to and around a power of two" {
+  max_limit = each(1, 2, 255, 256, 257, 1 << 40)
+  var rng = random.new(1)
+  entries = List.filled_by(1024, _ => {
+    Entry { value: rng.below(max_limit), weight: rng.below(1 << rng.below(50)) }
+  })
+
+  wavelet = Wavelet.new(entries, max_limit)
+  expect wavelet.weight_below(0, entries.size, max_limit) == entries.sum(entry => entry.weight)
+  for _ in 0..500 {
+    end = rng.below(entries.size + 1)
+    start = rng.below(end + 1)
+    limit = rng.below(max_limit + 1)
+    expect wavelet.weight_below(start, end, limit) == plain_weight_below(entries[start..end], limit)
+  }
+}
+
+expect Wavelet.new([], 0).weight_below(0, 0, 0) == 0
