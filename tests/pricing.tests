@@ -1,0 +1,88 @@
+import forecaster { Builder, Chunk, Forecaster, Invalid }
+import random
+import ./model { run, sample }
+
+test "a chunk is freed only when all of its backups are gone" {
+  backups = Forecaster.new(5, sample)
+  expect backups.freed_by(run(2, 2)) == 0
+  expect backups.freed_by(run(0, 0)) == 1
+  expect backups.freed_by(run(0, 1)) == 21
+  expect backups.freed_by(run(0, 3)) == 321
+  expect backups.freed_by(run(1, 4)) == 4300
+  expect backups.freed_by(run(0, 4)) == 54_321
+  expect backups.total_bytes == 54_321 and backups.backup_count == 5
+}
+
+test "every run is priced as the model prices it" (seed: u64) {
+  var rng = random.new(seed)
+  backup_count = 1 + rng.below(18)
+  chunk_count = rng.below(80)
+  chunks = model.random_chunks(edit rng, backup_count, chunk_count, 1 << 40)
+  backups = Forecaster.new(backup_count, chunks)
+  for deleted in model.all_runs(backup_count) {
+    expect backups.freed_by(deleted) == model.freed(chunks, [deleted])
+  }
+}
+
+test "runs and rectangles of a long history" {
+  backup_count = each(255, 256, 257, 1000)
+  var rng = random.new(backup_count)
+  chunks = model.random_chunks(edit rng, backup_count, 10_000, 1 << 48)
+  backups = Forecaster.new(backup_count, chunks)
+  for _ in 0..50 {
+    firsts = model.random_run(edit rng, backup_count)
+    lasts = model.random_run(edit rng, backup_count)
+    inside = chunks.filter(
+      chunk => model.includes(firsts, chunk.first) and model.includes(lasts, chunk.last)
+    )
+    expect backups.bytes_in(firsts, lasts) == inside.sum(chunk => chunk.size)
+    expect backups.freed_by(firsts) == model.freed(chunks, [firsts])
+  }
+}
+
+test "totals are exact up to the largest Int, and a byte more is refused" {
+  var builder = Builder.new(3)
+  builder.add(Chunk { size: Int.max_value() - 1, first: 0, last: 1 })
+  builder.add(Chunk { size: 1, first: 1, last: 2 })
+  expect builder.add(Chunk { size: 1, first: 2, last: 2 }) fails :too_many_bytes
+
+  backups = builder.build()
+  expect backups.freed_by(run(0, 2)) == Int.max_value()
+  expect backups.freed_by(run(0, 1)) == Int.max_value() - 1
+  expect backups.freed_by(run(1, 2)) == 1
+}
+
+test "there needn't be any chunks, or any backups" {
+  expect Forecaster.new(3, []).freed_by(run(0, 2)) == 0
+  expect Forecaster.new(0, []).total_bytes == 0
+  expect Forecaster.new(0, []).freed_by(run(0, 0)) fails :no_such_backup(0)
+}
+
+test "an impossible chunk is refused" {
+  expect Forecaster.new(5, [Chunk { size: -1, first: 0, last: 0 }]) fails :negative_size(-1)
+  expect Forecaster.new(5, [Chunk { size: 1, first: -1, last: 0 }]) fails :no_such_backup(-1)
+  expect Forecaster.new(5, [Chunk { size: 1, first: 0, last: 5 }]) fails :no_such_backup(5)
+  expect Forecaster.new(5, [Chunk { size: 1, first: 3, last: 2 }]) fails :reversed(_)
+}
+
+test "an impossible run is refused" {
+  backups = Forecaster.new(5, sample)
+  expect backups.freed_by(run(0, 5)) fails :no_such_backup(5)
+  expect backups.freed_by(run(Int.min_value(), Int.max_value())) fails :no_such_backup(_)
+  expect backups.freed_by(run(3, 2)) fails :reversed(_)
+  expect backups.bytes_in(run(-1, 4), run(0, 4)) fails :no_such_backup(-1)
+  expect backups.bytes_in(run(0, 4), run(0, 5)) fails :no_such_backup(5)
+}
+
+test "a failure says what was wrong" {
+  expect "{Invalid.no_such_backup(5)}" == "there's no backup 5"
+  expect "{Invalid.reversed(run(3, 2))}" == "the first backup, 3, is after the last, 2"
+  expect "{Invalid.negative_size(-1)}" == "a chunk can't have -1 bytes"
+  expect "{Invalid.too_many_bytes}" == "the chunks add up to more than 9223372036854775807 bytes"
+}
+
+test "a year with a megabyte in every possible span takes under 20 bytes a span" {
+  chunks =
+    model.all_runs(365).map(span => Chunk { size: 1 << 20, first: span.first, last: span.last })
+  expect Forecaster.new(365, chunks).memory_bytes() < 20 * chunks.size
+}
