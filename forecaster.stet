@@ -7,12 +7,13 @@
 pub module
 
 import ./grid/grid { Grid, GridBuilder }
+import ./runs
 
 // A chunk of `size` bytes that's held by every backup from first to last, inclusive, and no other.
 pub data Chunk { size: Int, first: Int, last: Int }
 
-// The backups from first to last, inclusive.
-pub data Run { first: Int, last: Int }
+// `Run { first, last }` is the backups from first to last, inclusive.
+pub type Run = runs.Run
 
 pub type Invalid = no_such_backup(Int) | reversed(Run) | negative_size(Int) | too_many_bytes
 
@@ -73,6 +74,19 @@ pub fn Forecaster.freed_by(self, run: Run) -> Int fails Invalid {
   claim succeeds == (0 <= run.first <= run.last < @backup_count)
 
   @bytes_in(firsts: run, lasts: run)
+}
+
+// Returns the bytes that deleting all of the runs would free. They may touch, overlap or repeat,
+// and be in any order.
+pub fn Forecaster.freed_by_all(self, deleted: [Run]) -> Int fails Invalid {
+  claim succeeds == every run in deleted { 0 <= run.first <= run.last < @backup_count }
+
+  for run in deleted { check_run(run, @backup_count) }
+
+  // A chunk's span is unbroken, so a chunk that's freed lies inside exactly one joined run.
+  var freed = 0
+  for run in runs.joined(deleted) { freed += @freed_by(run) }
+  freed
 }
 
 // Totals any rectangle of the grid: the chunks whose first backup is one of `firsts`, and whose

@@ -1,4 +1,4 @@
-import forecaster { Builder, Chunk, Forecaster, Invalid }
+import forecaster { Builder, Chunk, Forecaster, Invalid, Run }
 import random
 import ./model { run, sample }
 
@@ -40,6 +40,32 @@ test "runs and rectangles of a long history" {
   }
 }
 
+test "runs that touch free the chunks that cross between them" {
+  backups = Forecaster.new(5, sample)
+  expect backups.freed_by_all([run(2, 3), run(0, 1)]) == 321
+  expect backups.freed_by_all([run(0, 1), run(3, 4)]) == 4021
+  expect backups.freed_by_all([]) == 0
+}
+
+test "runs that overlap or repeat count each chunk once" {
+  backups = Forecaster.new(5, sample)
+  expect backups.freed_by_all([run(0, 1), run(0, 1)]) == 21
+  expect backups.freed_by_all([run(0, 2), run(1, 3)]) == 321
+  expect backups.freed_by_all([run(0, 4), run(1, 1), run(3, 4)]) == 54_321
+}
+
+test "any list of runs is priced as the model prices it" (seed: u64) {
+  var rng = random.new(seed)
+  backup_count = 1 + rng.below(18)
+  chunks = model.random_chunks(edit rng, backup_count, 80, 1 << 40)
+  backups = Forecaster.new(backup_count, chunks)
+  var deleted = List<Run>()
+  for _ in 0..8 {
+    deleted.push(model.random_run(edit rng, backup_count))
+    expect backups.freed_by_all(deleted) == model.freed(chunks, deleted)
+  }
+}
+
 test "totals are exact up to the largest Int, and a byte more is refused" {
   var builder = Builder.new(3)
   builder.add(Chunk { size: Int.max_value() - 1, first: 0, last: 1 })
@@ -70,6 +96,7 @@ test "an impossible run is refused" {
   expect backups.freed_by(run(0, 5)) fails :no_such_backup(5)
   expect backups.freed_by(run(Int.min_value(), Int.max_value())) fails :no_such_backup(_)
   expect backups.freed_by(run(3, 2)) fails :reversed(_)
+  expect backups.freed_by_all([run(0, 4), run(3, 2)]) fails :reversed(_)
   expect backups.bytes_in(run(-1, 4), run(0, 4)) fails :no_such_backup(-1)
   expect backups.bytes_in(run(0, 4), run(0, 5)) fails :no_such_backup(5)
 }
