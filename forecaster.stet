@@ -8,12 +8,18 @@ pub module
 
 import ./grid/grid { Grid, GridBuilder }
 import ./runs
+import ./search
 
 // A chunk of `size` bytes that's held by every backup from first to last, inclusive, and no other.
 pub data Chunk { size: Int, first: Int, last: Int }
 
 // `Run { first, last }` is the backups from first to last, inclusive.
 pub type Run = runs.Run
+
+pub type Suggestion =
+  | delete(Run)
+  | not_needed    // The wanted amount was zero or less.
+  | out_of_reach  // No run of unprotected backups frees that much.
 
 pub type Invalid = no_such_backup(Int) | reversed(Run) | negative_size(Int) | too_many_bytes
 
@@ -72,8 +78,10 @@ pub fn Forecaster.new(backup_count: Size, chunks: [Chunk]) -> Forecaster fails I
 // Returns the bytes that deleting the run would free.
 pub fn Forecaster.freed_by(self, run: Run) -> Int fails Invalid {
   claim succeeds == (0 <= run.first <= run.last < @backup_count)
+  claim if succeeds { result == @price(run.first, run.last) }
 
-  @bytes_in(firsts: run, lasts: run)
+  check_run(run, @backup_count)
+  @price(run.first, run.last)
 }
 
 // Returns the bytes that deleting all of the runs would free. They may touch, overlap or repeat,
@@ -92,13 +100,83 @@ pub fn Forecaster.freed_by_all(self, deleted: [Run]) -> Int fails Invalid {
 // Totals any rectangle of the grid: the chunks whose first backup is one of `firsts`, and whose
 // last is one of `lasts`.
 pub fn Forecaster.bytes_in(self, firsts: Run, lasts: Run) -> Int fails Invalid {
+  claim succeeds == every run in [firsts, lasts] { 0 <= run.first <= run.last < @backup_count }
+
   check_run(firsts, @backup_count)
   check_run(lasts, @backup_count)
   @grid.total(firsts.first, firsts.last + 1, lasts.first, lasts.last + 1)
 }
 
+// Finds the shortest run that frees at least `wanted` bytes and includes no protected backup. Of
+// equally short runs, it chooses the oldest. `protected` may be in any order, and have repeats.
+pub fn Forecaster.suggest(self, wanted: Int, protected: [Int]) -> Suggestion fails Invalid {
+  claim succeeds == every backup in protected { 0 <= backup < @backup_count }
+  claim if succeeds { (result is :not_needed) == (wanted <= 0) }
+
+  // Following a suggestion never loses a protected backup, or leaves the caller short of space.
+  claim if succeeds and result is :delete(run) {
+    every backup in protected { backup < run.first or backup > run.last }
+  }
+
+  claim if succeeds and result is :delete(run) {
+    0 <= run.first <= run.last < @backup_count and @freed_by(run) >= wanted
+  }
+
+  // Nor does it lose more backups, or newer ones, than another run would have.
+  claim if succeeds and wanted > 0 and @more_never_frees_less() {
+    every last in 0..@backup_count {
+      every first in 0..=last {
+        if @price(first, last) >= wanted
+            and every backup in protected { backup < first or backup > last } {
+          result is :delete(run) and search.is_no_worse(run, first, last)
+        }
+      }
+    }
+  }
+
+  is_protected = mark_backups(protected, @backup_count)
+  prove every backup in protected { is_protected[backup] }
+  if wanted <= 0 { return :not_needed }
+
+  found = search.shortest_run(is_protected, (first, last) => @price(first, last) >= wanted)
+  if found is some(run) { :delete(run) } else { :out_of_reach }
+}
+
 // Returns the size of the forecaster's tables.
 pub fn Forecaster.memory_bytes(self) -> Int { @grid.memory_bytes() }
+
+// freed_by, for a run that's known to be valid.
+fn Forecaster.price(self, first: Int, last: Int) -> Int {
+  // No chunk ends before it starts, so these columns are empty below the row `first`. Starting at
+  // row 0 saves a second descent of the wavelet.
+  @grid.total(first, last + 1, 0, last + 1)
+}
+
+// This holds whenever the totals are exact, since no chunk has a negative size.
+spec fn Forecaster.more_never_frees_less(self) -> Bool {
+  every last in 0..@backup_count {
+    every first in 0..=last {
+      every earlier in 0..first { @price(earlier, last) >= @price(first, last) }
+    }
+  }
+}
+
+// Returns whether each backup is one of those chosen.
+fn mark_backups(chosen: [Int], backup_count: Size) -> List<Bool> fails Invalid {
+  claim succeeds == every backup in chosen { 0 <= backup < backup_count }
+  claim if succeeds {
+    result.size == backup_count
+      and every backup in 0..backup_count { result[backup] == chosen.has(backup) }
+  }
+
+  var marks = List.filled(backup_count, false)
+  for backup in chosen {
+    check_backup(backup, backup_count)
+    marks[backup] = true
+  }
+
+  marks
+}
 
 fn check_run(run: Run, backup_count: Size) fails Invalid {
   check_backup(run.first, backup_count)

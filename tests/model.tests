@@ -1,7 +1,7 @@
 // A slow, plain version of the package, written from SPEC.md's words. It uses only the package's
 // data types, and calls none of its code.
 
-import forecaster { Chunk, Run }
+import forecaster { Chunk, Run, Suggestion }
 import random
 
 // A chunk counts as freed only when every backup holding it is gone.
@@ -15,6 +15,17 @@ fn is_still_held(chunk: Chunk, deleted: [Run]) -> Bool {
   }
 
   false
+}
+
+// Tries every run, in order of preference.
+pub fn suggest(backup_count: Int, chunks: [Chunk], wanted: Int, protected: [Int]) -> Suggestion {
+  if freed(chunks, []) >= wanted { return :not_needed }
+  for candidate in all_runs(backup_count) {
+    if protected.any(backup => includes(candidate, backup)) { continue }
+    if freed(chunks, [candidate]) >= wanted { return :delete(candidate) }
+  }
+
+  :out_of_reach
 }
 
 pub fn includes(backups: Run, backup: Int) -> Bool { backups.first <= backup <= backups.last }
