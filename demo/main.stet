@@ -1,0 +1,44 @@
+// A week of nightly backups has outgrown its quota. Which of them should go?
+
+import forecaster { Chunk, Forecaster, Run }
+
+const nights: List<Text> = ["Mon", "Tue", "Wed", "Thu", "Fri", "Sat", "Sun"]
+const quota = 9_000_000
+
+const chunks: List<Chunk> = [
+  Chunk { size: 5_000_000, first: 0, last: 6 },  // Photos that never change
+  Chunk { size: 2_400_000, first: 0, last: 2 },  // A download that was deleted on Thursday
+  Chunk { size: 3_100_000, first: 4, last: 5 },  // A video that was kept for two days
+  Chunk { size: 12_288, first: 1, last: 1 },     // Three drafts of a letter
+  Chunk { size: 16_384, first: 2, last: 3 },
+  Chunk { size: 20_480, first: 4, last: 6 },
+]
+
+fn print_suggestion(backups: Forecaster, wanted: Int, protected: [Int]) {
+  advice = match backups.suggest(wanted, protected) {
+    :delete(run) => {
+      freed = backups.freed_by(run)
+      "delete {nights[run.first]} to {nights[run.last]}, which frees {freed.with_commas()} bytes"
+    }
+    :not_needed => "nothing has to go"
+    :out_of_reach => "no run frees that much"
+  }
+
+  Console.print("  keeping {protected.map(backup => nights[backup]).join(", ")}: {advice}")
+}
+
+fn main() {
+  backups = Forecaster.new(nights.size, chunks)
+
+  Console.print("Deleting one backup frees almost nothing:")
+  for backup, night in nights {
+    freed = backups.freed_by(Run { first: backup, last: backup })
+    Console.print("  {night} {freed.with_commas().pad_start(6)} bytes")
+  }
+
+  wanted = backups.total_bytes - quota
+  Console.print("To free {wanted.with_commas()} bytes:")
+  print_suggestion(backups, wanted, protected: [6])
+  print_suggestion(backups, wanted, protected: [4, 6])
+  print_suggestion(backups, wanted, protected: [0, 4, 6])
+}

@@ -1,0 +1,21 @@
+import system { FakeLog, FakeStdout }
+
+test "the demo's advice steers around the protected nights" {
+  var stdout = FakeStdout.new()
+  code = with Console = edit stdout, Log = FakeLog.new() { main() }
+  expect code == 0
+  expect stdout.out.utf8_lossy().trim_end() == """
+    Deleting one backup frees almost nothing:
+      Mon      0 bytes
+      Tue 12,288 bytes
+      Wed      0 bytes
+      Thu      0 bytes
+      Fri      0 bytes
+      Sat      0 bytes
+      Sun      0 bytes
+    To free 1,549,152 bytes:
+      keeping Sun: delete Fri to Sat, which frees 3,100,000 bytes
+      keeping Fri, Sun: delete Mon to Wed, which frees 2,412,288 bytes
+      keeping Mon, Fri, Sun: no run frees that much
+    """
+}
