@@ -12,3 +12,8 @@
 4. A suggested run frees at least what I asked for.
 5. If any run would do, I'm offered one, and no shorter run would do.
 6. Among equally short runs that free enough, I'm offered the oldest.
+
+## Other rules
+- A chunk of 0 bytes is accepted, and so is a history with no chunks or no backups.
+- Chunks have no identity, so two with the same size and span both count.
+- Protecting a backup that doesn't exist is refused even when nothing is wanted, since the caller's numbering is probably wrong.

@@ -1,2 +1,71 @@
 # forecaster
-Says exactly how many bytes deleting any run of backups would free. SPEC.md describes it.
+Nightly backups share their unchanged chunks, so deleting one often frees almost nothing. This Stet package says exactly how many bytes deleting any run of backups would free, and finds the shortest run that frees a wanted amount. It deletes nothing itself.
+
+## Using it
+Add this folder to your project with `stet add DIR backup/forecaster`.
+
+```stet
+import backup/forecaster { Chunk, Forecaster, Run }
+
+fn main() {
+  chunks = [
+    Chunk { size: 9000, first: 0, last: 3 },  // Held by all four backups
+    Chunk { size: 500, first: 0, last: 1 },
+    Chunk { size: 700, first: 1, last: 2 },
+  ]
+
+  backups = Forecaster.new(4, chunks)
+  Console.print("{backups.freed_by(Run { first: 1, last: 1 })}")  // 0
+  Console.print("{backups.freed_by(Run { first: 0, last: 2 })}")  // 1200
+
+  match backups.suggest(400, protected: [0, 3]) {
+    :delete(run) => Console.print("delete {run.first} to {run.last}")  // delete 1 to 2
+    :not_needed => Console.print("nothing has to go")
+    :out_of_reach => Console.print("no run frees that much")
+  }
+}
+```
+
+Number the backups that exist now from 0, oldest first. `first` and `last` are both inclusive. Give each stored chunk once. A forecaster never changes, so when a backup is made or deleted, renumber and build another. demo/main.stet is a longer example.
+
+| Call | What it does |
+|-|-|
+| `Forecaster.new(backup_count, chunks)` | Builds a forecaster from chunks in any order. |
+| `Builder.new(backup_count)`, `add(chunk)`, `build()` | The same, a chunk at a time, for more chunks than fit in memory. |
+| `freed_by(run)` | The bytes that deleting a run would free. |
+| `freed_by_all(runs)` | The same for several runs. Use it instead of adding up prices, which is wrong for runs that touch or overlap. |
+| `suggest(wanted, protected)` | The shortest run that frees at least `wanted` bytes and includes no protected backup. A tie goes to the oldest. If `wanted` is 0 or less, the answer is `:not_needed`. |
+| `bytes_in(firsts, lasts)` | The bytes of the chunks that begin in one run and end in another. For example, backup b holds those that begin in 0 to b and end in b to the newest. |
+| `backup_count`, `total_bytes`, `memory_bytes()` | The number of backups, the size of all the chunks, and the size of the forecaster's own tables. |
+
+A call fails with `Invalid` for a backup that doesn't exist, a `first` that's after its `last`, a negative size, or chunks that total more than 2^63 - 1 bytes.
+
+## How it works
+A chunk is the point (first, last) on a grid, and chunks with the same span share one point. A weighted wavelet matrix totals any rectangle of that grid. It has a row of bits for each bit of a backup's number, each with sampled sums of sizes. The sums between samples are packed into as few bits as they need, so nothing is rounded and no chunk is visited. That code is in grid/.
+
+With n backups, a price takes O(log n) time and a suggestion O(n log n), however many chunks there are. Memory grows with the number of different spans, plus 8 bytes for each backup, or about 40 while building.
+
+These were measured on one core of a virtual Xeon, with chunks of up to 1 MiB. The building time includes making the chunks up.
+
+| Backups | Chunks | Building | Peak memory | Forecaster | `freed_by` | `suggest` |
+|-:|-:|-:|-:|-:|-:|-:|
+| 365 | 10 million | 0.16 s | 13 MB | 1.5 MB | 0.1 µs | 30 µs |
+| 3,650 | 100 million | 3.3 s | 360 MB | 161 MB | 1.2 µs | 2 ms |
+| 3,650 | 2 billion | 47 s | 410 MB | 193 MB | 1.2 µs | 2 ms |
+| 1 million | 20 million | 8 s | 1.4 GB | 803 MB | 4 µs | 0.9 s |
+
+To repeat a row: `stet build bench/main.stet -o tmp/bench && tmp/bench 365 10000000`.
+
+## What's proved
+These hold for every call that returns.
+- A suggested run never includes a protected backup.
+- A suggested run is made of backups that exist, and `freed_by` prices it at the wanted amount or more.
+- Provided that adding older backups to a run never lowers its price: if something is wanted and any unprotected run is priced high enough, a run is suggested, and no such run is shorter, or as short and older.
+- The answer is `:not_needed` exactly when the wanted amount is 0 or less.
+- Joining the runs of a deletion keeps exactly the same backups, and leaves no two runs that touch or overlap.
+- `add`, `freed_by`, `freed_by_all`, `bytes_in` and `suggest` fail for exactly the invalid input listed above, and a refused chunk leaves its builder as it was.
+
+## What's only tested
+That prices and totals are exact is only tested, and so is the proviso above, which follows from it. The tests compare each layer of grid/ with plain sums, and the whole package with a model that looks at every chunk and tries every run (tests/model.tests). test/ten_years.stet checks all 6.7 million runs of 3,650 backups.
+
+Indexes and arithmetic are checked at run time wherever the compiler hasn't proved them safe.
