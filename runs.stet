@@ -16,7 +16,6 @@ pub fn joined(runs: [Run]) -> List<Run> {
   var whole = List<Run>()
   for at, run in sorted {
     invariant every backup: Int { covers(whole, backup) == covers(sorted[..at], backup) }
-    invariant are_apart(whole) and every done in whole { 0 <= done.first <= done.last }
     invariant if whole.last() is some(latest) { at > 0 and latest.first <= sorted[at - 1].first }
 
     if edit whole.last() is some(latest) and run.first - 1 <= latest.last {

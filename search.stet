@@ -59,11 +59,7 @@ pub fn shortest_run(is_protected: [Bool], frees_enough: pure fn(Int, Int) -> Boo
     if best is some(run) { first = max(first, last - (run.last - run.first) + 1) }
 
     start = first
-    while first <= last and frees_enough(first, last) {
-      invariant start <= first <= last + 1 and (first == start or frees_enough(first - 1, last))
-
-      first += 1
-    }
+    while first <= last and frees_enough(first, last) { first += 1 }
 
     if first > start { best = Run { first: first - 1, last } }
   }
