@@ -26,7 +26,9 @@ fn main() {
 }
 ```
 
-Number the backups that exist now from 0, oldest first. `first` and `last` are both inclusive. Give each stored chunk once. A forecaster never changes, so when a backup is made or deleted, renumber and build another. demo/main.stet is a longer example.
+Number the backups that exist now from 0, oldest first. `first` and `last` are both inclusive. Give each stored chunk once. A forecaster never changes, so when a backup is made or deleted, renumber and build another.
+
+demo/main.stet is a longer example: `stet build demo/main.stet -o tmp/demo && tmp/demo`.
 
 | Call | What it does |
 |-|-|
