@@ -6,7 +6,9 @@
 
 pub module
 
-import ./grid/grid { Grid, GridBuilder }
+import hint
+import ./grid/grid { Grid }
+import ./grid/tally { Tally }
 import ./runs
 import ./search
 
@@ -35,35 +37,46 @@ Invalid is Shown {
 }
 
 // Takes chunks one at a time, in any order, so that they needn't all fit in memory.
-pub type Builder { backup_count: Size, total_bytes: Int, grid: GridBuilder }
+pub type Builder { total_bytes: Int, points: Tally }
 
 pub fn Builder.new(backup_count: Size) -> Builder {
-  Builder { backup_count, total_bytes: 0, grid: GridBuilder.new(backup_count) }
+  Builder { total_bytes: 0, points: Tally.new(backup_count) }
 }
 
 // Add each stored chunk once, however many backups hold it. A chunk that's refused changes nothing.
-pub fn Builder.add(edit self, chunk: Chunk) fails Invalid {
-  claim succeeds
-    == (0 <= chunk.first <= chunk.last < @backup_count
+pub inline fn Builder.add(edit self, chunk: Chunk) fails Invalid {
+  tested claim succeeds
+    == (0 <= chunk.first <= chunk.last < @points.side
       and chunk.size >= 0
       and old @total_bytes + chunk.size <= Int.max_value())
 
-  claim if succeeds {
+  tested claim if succeeds {
     @total_bytes == old @total_bytes + chunk.size
   } else {
     identical(self, old self)
   }
 
-  check_run(Run { first: chunk.first, last: chunk.last }, @backup_count)
+  // Only a valid span has a counter, so the usual chunk needs no other check.
+  if @points.has_counter(chunk.first, chunk.last) and u32.of(chunk.size) is some(size) {
+    @total_bytes = total_with(@total_bytes, size)
+    return @points.count(chunk.first, chunk.last, size)
+  }
+
+  hint.cold_path()
+  check_run(Run { first: chunk.first, last: chunk.last }, @points.side)
   if chunk.size < 0 { fail :negative_size(chunk.size) }
 
-  // Every other sum is a part of this one, so none of them can overflow.
-  @total_bytes = @total_bytes.checked_add(chunk.size) else fail :too_many_bytes
-  @grid.add(chunk.first, chunk.last, chunk.size)
+  @total_bytes = total_with(@total_bytes, chunk.size)
+  @points.add(chunk.first, chunk.last, chunk.size)
+}
+
+// Every other sum is a part of this one, so none of them can overflow.
+fn total_with(total: Int, size: Int) -> Int fails Invalid {
+  total.checked_add(size) else fail :too_many_bytes
 }
 
 pub fn Builder.build(take self) -> Forecaster {
-  Forecaster { backup_count: @backup_count, total_bytes: @total_bytes, grid: @grid.build() }
+  Forecaster { backup_count: @points.side, total_bytes: @total_bytes, grid: Grid.new(@points) }
 }
 
 // Answers questions about a fixed set of backups. It never changes, and deletes nothing itself.
@@ -77,8 +90,8 @@ pub fn Forecaster.new(backup_count: Size, chunks: [Chunk]) -> Forecaster fails I
 
 // Returns the bytes that deleting the run would free.
 pub fn Forecaster.freed_by(self, run: Run) -> Int fails Invalid {
-  claim succeeds == (0 <= run.first <= run.last < @backup_count)
-  claim if succeeds { result == @price(run.first, run.last) }
+  tested claim succeeds == (0 <= run.first <= run.last < @backup_count)
+  tested claim if succeeds { result == @price(run.first, run.last) }
 
   check_run(run, @backup_count)
   @price(run.first, run.last)
@@ -87,7 +100,7 @@ pub fn Forecaster.freed_by(self, run: Run) -> Int fails Invalid {
 // Returns the bytes that deleting all of the runs would free. They may touch, overlap or repeat,
 // and be in any order.
 pub fn Forecaster.freed_by_all(self, deleted: [Run]) -> Int fails Invalid {
-  claim succeeds == every run in deleted { 0 <= run.first <= run.last < @backup_count }
+  tested claim succeeds == every run in deleted { 0 <= run.first <= run.last < @backup_count }
 
   for run in deleted { check_run(run, @backup_count) }
 
@@ -100,7 +113,8 @@ pub fn Forecaster.freed_by_all(self, deleted: [Run]) -> Int fails Invalid {
 // Totals any rectangle of the grid: the chunks whose first backup is one of `firsts`, and whose
 // last is one of `lasts`.
 pub fn Forecaster.bytes_in(self, firsts: Run, lasts: Run) -> Int fails Invalid {
-  claim succeeds == every run in [firsts, lasts] { 0 <= run.first <= run.last < @backup_count }
+  tested claim succeeds
+    == every run in [firsts, lasts] { 0 <= run.first <= run.last < @backup_count }
 
   check_run(firsts, @backup_count)
   check_run(lasts, @backup_count)
@@ -110,20 +124,20 @@ pub fn Forecaster.bytes_in(self, firsts: Run, lasts: Run) -> Int fails Invalid {
 // Finds the shortest run that frees at least `wanted` bytes and includes no protected backup. Of
 // equally short runs, it chooses the oldest. `protected` may be in any order, and have repeats.
 pub fn Forecaster.suggest(self, wanted: Int, protected: [Int]) -> Suggestion fails Invalid {
-  claim succeeds == every backup in protected { 0 <= backup < @backup_count }
-  claim if succeeds { (result is :not_needed) == (wanted <= 0) }
+  tested claim succeeds == every backup in protected { 0 <= backup < @backup_count }
+  tested claim if succeeds { (result is :not_needed) == (wanted <= 0) }
 
   // Following a suggestion never loses a protected backup, or leaves the caller short of space.
-  claim if succeeds and result is :delete(run) {
+  tested claim if succeeds and result is :delete(run) {
     every backup in protected { backup < run.first or backup > run.last }
   }
 
-  claim if succeeds and result is :delete(run) {
+  tested claim if succeeds and result is :delete(run) {
     0 <= run.first <= run.last < @backup_count and @freed_by(run) >= wanted
   }
 
   // Nor does it lose more backups, or newer ones, than another run would have.
-  claim if succeeds and wanted > 0 and @more_never_frees_less() {
+  tested claim if succeeds and wanted > 0 and @more_never_frees_less() {
     every last in 0..@backup_count {
       every first in 0..=last {
         if @price(first, last) >= wanted
@@ -163,8 +177,8 @@ spec fn Forecaster.more_never_frees_less(self) -> Bool {
 
 // Returns whether each backup is one of those chosen.
 fn mark_backups(chosen: [Int], backup_count: Size) -> List<Bool> fails Invalid {
-  claim succeeds == every backup in chosen { 0 <= backup < backup_count }
-  claim if succeeds {
+  tested claim succeeds == every backup in chosen { 0 <= backup < backup_count }
+  tested claim if succeeds {
     result.size == backup_count
       and every backup in 0..backup_count { result[backup] == chosen.has(backup) }
   }

@@ -1,0 +1,134 @@
+// Adds up the points that share a cell of the grid, and then hands the cells over row by row.
+//
+// Points go into lists at first. Once there are enough of them to pay for it, they go into a table
+// with a 32-bit counter for every cell, and the lists get only what doesn't fit in a counter.
+
+import hint
+import ./point_lists { PointLists }
+import ./wavelet { Entry }
+
+// A large table doesn't fit in the processor's cache, so a point waits in a queue while its counter
+// is fetched. A slot that isn't in use yet adds 0 to the first counter.
+const queue_size = 64
+
+type Slot = Int where 0 <= it < queue_size
+
+pub type Tally {
+  pub readonly side: Size,
+  lists: PointLists,
+  listed_count: Int = 0,
+
+  // These are empty until there's a table. Cell (x, y) is then counters[row_starts[y] + x].
+  row_starts: List<Size> = [],
+  counters: List<u32> = [],
+
+  queued_cells: [Int; queue_size] = [0; queue_size],
+  queued_weights: [u32; queue_size] = [0; queue_size],
+  oldest: Slot = 0,
+}
+  claim @row_starts.size <= @side
+
+pub fn Tally.new(side: Size) -> Tally { Tally { side, lists: PointLists.new(side) } }
+
+// The total of all the weights has to fit in an Int.
+pub fn Tally.add(edit self, x: Size, y: Size, weight: Int) {
+  require x <= y < @side, weight >= 0
+
+  if @has_counter(x, y) and u32.of(weight) is some(small) { return @count(x, y, small) }
+
+  @lists.add(x, y, weight)
+  @listed_count += 1
+  if @counters.is_empty() and @is_table_worthwhile() { @make_table() }
+}
+
+pub inline fn Tally.has_counter(self, x: Int, y: Int) -> Bool { 0 <= x <= y < @row_starts.size }
+
+// This is the usual case of add, for a caller that has already asked has_counter.
+pub inline fn Tally.count(edit self, x: Size, y: Size, weight: u32) {
+  cell = @row_starts[y] + x
+  @counters.prefetch(cell)
+
+  slot = @oldest
+  @oldest = (slot + 1) % queue_size
+  @raise(replace(edit @queued_cells[slot], cell), replace(edit @queued_weights[slot], weight))
+}
+
+inline fn Tally.raise(edit self, cell: Int, weight: u32) {
+  if @counters[cell].checked_add(weight) is some(sum) {
+    @counters[cell] = sum
+  } else {
+    hint.cold_path()
+    spill(edit @lists, @row_starts, cell, replace(edit @counters[cell], weight))
+  }
+}
+
+fn spill(edit lists: PointLists, row_starts: [Size], cell: Int, weight: u32) {
+  hint.no_inline()
+  y = row_starts.partition_point(start => start > cell)
+  lists.add(cell - row_starts[y], y, weight)
+}
+
+// A table for up to this many rows takes at most 72 MB.
+const max_small_side = 6000
+
+// A small table is made as soon as it's likely to save time. A large one waits until the lists take
+// about as much memory as it will.
+fn Tally.is_table_worthwhile(self) -> Bool {
+  if @side <= max_small_side {
+    @listed_count > @side * @side / 256
+  } else {
+    i128(@lists.entry_count) * 16 > i128(@side) * @side
+  }
+}
+
+// The rows are stored last first, so that the table can be cut short as they're handed over.
+fn Tally.make_table(edit self) {
+  cell_count = cells_in_rows(@side)
+  @row_starts = List<Size>.filled_by(@side, y => cell_count - cells_in_rows(y + 1))
+  @counters = List.filled(cell_count, u32(0))
+}
+
+fn cells_in_rows(row_count: Size) -> Int { row_count * (row_count + 1) / 2 }
+
+pub fn Tally.finish(take self) -> Cells {
+  if not @counters.is_empty() {
+    for slot in 0..queue_size { @raise(@queued_cells[slot], @queued_weights[slot]) }
+  }
+
+  Cells { columns: @lists.into_columns(), row_starts: @row_starts, counters: @counters }
+}
+
+// The cells that have any weight. A cell has two entries if both the table and a list have part of
+// its weight.
+pub type Cells {
+  columns: List<List<Entry>>,
+  row_starts: List<Size>,
+  counters: List<u32>,
+  rows_taken: Size = 0,
+}
+
+// Some rows' entries, from the last column to the first, with each one's row as its value. Those in
+// column x and after are entries[..ends[x]].
+pub data Rows { entries: List<Entry> = [], ends: List<Size> = [] }
+
+// Moves the remaining cells of the rows before `end` into `rows`, in place of what it held.
+pub fn Cells.take_rows(edit self, end: Size, edit rows: Rows) {
+  rows.entries.clear()
+  rows.ends.grow_to(end, 0)
+  for x in reverse 0..end {
+    for y in max(x, @rows_taken)..min(end, @row_starts.size) {
+      weight = @counters[@row_starts[y] + x]
+      if weight != 0 { rows.entries.push(Entry { value: y, weight }) }
+    }
+
+    edit column = @columns[x]
+    while column.last() is some(entry) and entry.value < end {
+      rows.entries.push(entry)
+      column.pop()
+    }
+
+    rows.ends[x] = rows.entries.size
+  }
+
+  @rows_taken = end
+}

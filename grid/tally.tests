@@ -1,0 +1,46 @@
+import random
+
+// Takes the rows `step` at a time, and returns the weight of each cell (x, y) that has any.
+fn weights_of(take tally: Tally, step: Size) -> Map<(Int, Int), Int> {
+  side = tally.side
+  var cells = tally.finish(), rows = Rows {}, weights = Map<(Int, Int), Int>()
+  for start in 0..side by step {
+    end = min(start + step, side)
+    cells.take_rows(end, edit rows)
+    expect rows.ends.size == end
+    for x in 0..end {
+      for entry in rows.entries[(rows.ends.get(x + 1) else 0)..rows.ends[x]] {
+        expect start <= entry.value < end
+        weights.get_or_insert((x, entry.value), 0) += entry.weight
+      }
+    }
+  }
+
+  weights
+}
+
+test "each cell gets its points' weight, on both sides of a counter's limit" (seed: u64) {
+  var rng = random.new(seed)
+  side = 1 + rng.below(1 << rng.below(8))
+  var tally = Tally.new(side), expected = Map<(Int, Int), Int>()
+  for _ in 0..rng.below(300) {
+    y = rng.below(side)
+    x = rng.below(y + 1)
+    weight = [1, 1 << 31, 1 << 32, 1 << 50][rng.below(4)] + rng.between(-1, 1)
+    tally.add(x, y, weight)
+    if weight > 0 { expected.get_or_insert((x, y), 0) += weight }
+  }
+
+  expect weights_of(tally, 1 + rng.below(20)) == expected
+}
+
+test "a table is made only once the points pay for it" {
+  var small = Tally.new(365), large = Tally.new(max_small_side + 1)
+  for n in 0..200_000 {
+    if n == 100 { expect small.counters.is_empty() }
+    small.add(0, n % 365, 1)
+    large.add(0, n % 365, 1)
+  }
+
+  expect not small.counters.is_empty() and large.counters.is_empty()
+}
