@@ -160,11 +160,7 @@ pub fn Forecaster.suggest(self, wanted: Int, protected: [Int]) -> Suggestion fai
 pub fn Forecaster.memory_bytes(self) -> Int { @grid.memory_bytes() }
 
 // freed_by, for a run that's known to be valid.
-fn Forecaster.price(self, first: Int, last: Int) -> Int {
-  // No chunk ends before it starts, so these columns are empty below the row `first`. Starting at
-  // row 0 saves a second descent of the wavelet.
-  @grid.total(first, last + 1, 0, last + 1)
-}
+fn Forecaster.price(self, first: Int, last: Int) -> Int { @grid.corner(first, last) }
 
 // This holds whenever the totals are exact, since no chunk has a negative size.
 spec fn Forecaster.more_never_frees_less(self) -> Bool {

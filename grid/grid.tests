@@ -1,3 +1,5 @@
+import random
+
 const side = 4
 
 type Coordinate = Int where 0 <= it < side
@@ -27,3 +29,29 @@ fn all_ranges() -> List<(Int, Int)> {
 }
 
 expect Grid.new(Tally.new(0)).total(0, 0, 0, 0) == 0
+
+test "a fuller grid has shorter bands, and totals the same rectangles" {
+  (point_count, band_bits) = each((100, 12), (2000, 8), (30_000, 4))
+  var rng = random.new(1), counted = Tally.new(600), points = List<(Int, Int, Int)>()
+  for _ in 0..point_count {
+    y = rng.below(600)
+    point = (rng.below(y + 1), y, 1 + rng.below(1 << rng.below(40)))
+    counted.add(point.0, point.1, point.2)
+    points.push(point)
+  }
+
+  grid = Grid.new(counted)
+  expect grid.band_bits == band_bits
+
+  edges = [0, 1, 15, 16, 17, 255, 256, 257, 400, 512, 592, 599, 600]
+  for _ in 0..60 {
+    xs = rng.sample(edges, 2).sorted()
+    ys = rng.sample(edges, 2).sorted()
+    expect grid.total(xs[0], xs[1], ys[0], ys[1])
+      == points.sum(((x, y, weight)) => if xs[0] <= x < xs[1] and ys[0] <= y < ys[1] {
+        weight
+      } else {
+        0
+      })
+  }
+}

@@ -1,7 +1,7 @@
 // The points of a grid, in a list for each column. Its memory grows with the cells in use, and not
 // with the points or the grid's area.
 
-import ./wavelet { Entry }
+import ./level { Entry }
 
 pub type PointLists {
   columns: List<Column>,

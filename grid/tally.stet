@@ -5,7 +5,7 @@
 
 import hint
 import ./point_lists { PointLists }
-import ./wavelet { Entry }
+import ./level { Entry }
 
 // A large table doesn't fit in the processor's cache, so a point waits in a queue while its counter
 // is fetched. A slot that isn't in use yet adds 0 to the first counter.
@@ -105,6 +105,10 @@ pub type Cells {
   row_starts: List<Size>,
   counters: List<u32>,
   rows_taken: Size = 0,
+}
+
+pub simd fn Cells.entry_count(self) -> Size {
+  @counters.count(weight => weight != 0) + @columns.sum(column => column.size)
 }
 
 // Some rows' entries, from the last column to the first, with each one's row as its value. Those in

@@ -1,72 +1,98 @@
-// A weighted wavelet matrix. It's built from a list of entries, and totals the weights of those
-// that are in a range of positions and have a value below a limit.
+// Weighted wavelet matrices, which are stored end to end as sections. Each is built from a list of
+// entries, and totals the weights of those that are before a position and have at most some value.
 //
-// There's a level for each bit of a value, highest bit first. A level's row has that bit of every
-// entry. The next level has the same entries, with those whose bit was 0 moved in front of the rest
-// and each group kept in order. So a range of one level becomes two ranges of the next, and a query
-// follows the one that matches its limit's bit. The entries themselves aren't kept.
+// There's a level for each four-bit digit of a value, highest digit first. The next level has the
+// same entries, grouped by the digit that they had in this one, with each group kept in order. So a
+// range of one level becomes 16 ranges of the next, and a query follows the one that matches its
+// limit's digit.
 
-import ./bit_row { BitRow }
-import ./sampled_sums { SampledSums }
+import hint
+import ./level { Digit, Entry, Level, Shift, block_size, digit_bits, digit_of, half_block, radix }
 
-pub data Entry { value: Size, weight: Int }
+// places[b][d] is where the next level has the first entry with digit d from block b's middle on.
+type UpperLevel { shift: Shift, level: Level, places: List<[Int; radix]> }
 
-// A query only ever counts entries whose bit is 0, so the others need no sums.
-type Level { bit: Int, row: BitRow, zero_count: Size, zero_weights: SampledSums }
+pub type Wavelet { upper: List<UpperLevel>, lowest: Level }
 
-pub type Wavelet { levels: List<Level> }
-
-// Every value has to be below max_limit. No weight may be negative, and their total has to fit in
-// an Int.
-pub fn Wavelet.new(take entries: List<Entry>, max_limit: Size) -> Wavelet {
-  var levels = List<Level>(), next = List.filled(entries.size, Entry { value: 0, weight: 0 })
-  for shift in reverse 0..u64(max_limit).bit_width() {
-    bit = 1 << shift
-    row = BitRow.of(entries, entry => entry.value & bit != 0)
-    zero_count = entries.size - row.ones_before(entries.size)
-    move_zeros_first(entries, bit, zero_count, edit next)
-    zero_weights = SampledSums.of(next[..zero_count], entry => entry.weight)
-    levels.push(Level { bit, row, zero_count, zero_weights })
-    swap(edit entries, edit next)
+// Only the lowest `digit_count` digits of a value or a limit are looked at. Room is reserved for
+// the given numbers of entries and sections.
+pub fn Wavelet.new(digit_count: Size, entry_count: Size, section_count: Size) -> Wavelet {
+  block_count = entry_count / block_size + section_count
+  var upper = List<UpperLevel>()
+  for digit in reverse 1..digit_count {
+    var places = List<[Int; radix]>()
+    places.reserve_exact(block_count)
+    upper.push(UpperLevel { shift: digit * digit_bits, level: Level.new(block_count), places })
   }
 
-  Wavelet { levels }
+  Wavelet { upper, lowest: Level.new(block_count) }
 }
 
-// The bits are too random to predict, so this picks each entry's place without a branch.
-fn move_zeros_first(entries: [Entry], bit: Int, zero_count: Size, edit moved: [Entry]) {
-  var ones = 0
-  for position, entry in entries {
-    side = Int(entry.value & bit != 0)
-    places = [position - ones, zero_count + ones]
-    moved[places[side]] = entry
-    ones += side
+// Returns the new section's first position, and leaves the entries in another order. No weight may
+// be negative, and their total has to fit in an Int.
+pub fn Wavelet.add_section(edit self, edit entries: List<Entry>) -> Size {
+  start = @lowest.end()
+  var grouped = List<Entry>()
+  for edit upper in @upper {
+    upper.level.add_section(entries, upper.shift)
+    grouped.grow_to(entries.size, Entry { value: 0, weight: 0 })
+    upper.group_by_digit(entries, start, edit grouped)
+    swap(edit entries, edit grouped)
   }
+
+  @lowest.add_section(entries, 0)
+  start
 }
 
-// Totals the entries at the positions start..end whose value is below the limit, which may be at
-// most the max_limit that the wavelet was built with.
-pub fn Wavelet.weight_below(self, start: Size, end: Size, limit: Size) -> Int {
-  var from = start, to = end, bits_left: Int = limit, total = 0
-  for level in @levels {
-    if from == to or bits_left == 0 { break }
+// Copies a section's entries in the next level's order, and notes their places.
+fn UpperLevel.group_by_digit(edit self, entries: [Entry], start: Size, edit grouped: [Entry]) {
+  var next = [0; radix], place: Int = start
+  for entry in entries { next[digit_of(entry.value, @shift)] += 1 }
+  for edit count in next { place += replace(edit count, place) }
 
-    ones_from = level.row.ones_before(from)
-    ones_to = level.row.ones_before(to)
-    from -= ones_from
-    to -= ones_to
-    if bits_left & level.bit != 0 {
-      // These values match the limit's higher bits, and have a 0 where it has a 1.
-      total += level.zero_weights.sum_before(to) - level.zero_weights.sum_before(from)
-      from = level.zero_count + ones_from
-      to = level.zero_count + ones_to
-      bits_left -= level.bit
-    }
+  for at, entry in entries {
+    if at % block_size == half_block { @places.push(next) }
+
+    digit = digit_of(entry.value, @shift)
+    grouped[next[digit] - start] = entry
+    next[digit] += 1
   }
 
-  total
+  if entries.size % block_size <= half_block { @places.push(next) }
+}
+
+// Totals the entries at the positions start..end whose value is at most the limit. `start` has to
+// be the first position of a section, and `end` within it or just after its last entry.
+pub inline fn Wavelet.weight_up_to(self, start: Size, end: Size, limit: Size) -> Int {
+  if @upper.is_empty() { return @lowest.weight_before(end, digit_of(limit, 0)) }
+  @descend(start, end, limit)
+}
+
+simd fn Wavelet.descend(self, start: Size, end: Size, limit: Size) -> Int {
+  hint.no_inline()
+  var from = start, to = end, total = 0
+  for upper in @upper {
+    if from == to { return total }
+
+    // These values match the limit's higher digits, and have a lower one here.
+    digit = digit_of(limit, upper.shift)
+    if digit > 0 { total += weight_between(upper.level, from, to, digit - 1) }
+
+    (from, to) = (upper.place_of(from, digit), upper.place_of(to, digit))
+  }
+
+  total + weight_between(@lowest, from, to, digit_of(limit, 0))
+}
+
+inline fn weight_between(sums: Level, from: Size, to: Size, digit: Digit) -> Int {
+  sums.weight_before(to, digit) - sums.weight_before(from, digit)
+}
+
+inline fn UpperLevel.place_of(self, position: Size, digit: Digit) -> Size {
+  @places[position / block_size][digit] + @level.count_from_middle(position, digit)
 }
 
 pub fn Wavelet.memory_bytes(self) -> Int {
-  @levels.sum(level => level.row.memory_bytes() + level.zero_weights.memory_bytes())
+  @lowest.memory_bytes()
+    + @upper.sum(upper => upper.level.memory_bytes() + 8 * radix * upper.places.size)
 }

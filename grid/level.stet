@@ -1,0 +1,115 @@
+// One level of the wavelet, which has a weight and a four-bit digit for each entry.
+//
+// There's a row of bits for each of the 16 digits, which marks the entries that have that digit or
+// a lower one. Each row's running sum is sampled in the middle of every block of 32 entries. A
+// lookup starts from that sample, and its row picks out the weights to add or take away, from half
+// a block.
+
+import masks
+
+pub const digit_bits = 4
+pub const radix = 1 << digit_bits
+pub type Digit = Int where 0 <= it < radix
+pub type Shift = Int where 0 <= it < 64
+
+pub const block_size = 32
+pub const half_block = block_size / 2
+
+pub data Entry { value: Size, weight: Int }
+
+pub inline fn digit_of(value: Size, shift: Shift) -> Digit { (value >> shift) % radix }
+
+// A block's part of one row. Its bits and its sample lie side by side, to cost one cache miss.
+type RowPart { sum_to_middle: Int, bits: u32 }
+
+pub type Level { rows: List<[RowPart; radix]>, weights: List<[Int; half_block]> }
+
+pub fn Level.new(block_capacity: Size) -> Level {
+  var level = Level { rows: [], weights: [] }
+  level.rows.reserve_exact(block_capacity)
+  level.weights.reserve_exact(2 * block_capacity)
+  level
+}
+
+// Returns the position at which the next section will start.
+pub fn Level.end(self) -> Size { @rows.size * block_size }
+
+// Appends the entries as a section, whose sums start again from 0. No weight may be negative, and
+// their total has to fit in an Int.
+pub simd fn Level.add_section(edit self, entries: [Entry], shift: Shift) {
+  var totals = [0; radix], at: Size = 0
+  while at + block_size <= entries.size {
+    @add_block(entries[at..at + block_size], shift, edit totals)
+    at += block_size
+  }
+
+  // The position after the last entry needs a block too, so this one may be empty.
+  var padded = [Entry { value: 0, weight: 0 }; block_size]
+  for k, entry in entries[at..] { padded[k] = entry }
+  @add_block(padded, shift, edit totals)
+  for edit part in @rows[@rows.size - 1] { part.bits &= (u32(1) << (entries.size - at)) - 1 }
+}
+
+// `totals` has the weight so far of each digit.
+inline fn Level.add_block(edit self, entries: [Entry], shift: Shift, edit totals: [Int; radix]) {
+  require entries.size == block_size
+
+  var digits = [u8(0); block_size], parts = [RowPart { sum_to_middle: 0, bits: 0 }; radix]
+  for half in 0..2 {
+    var weights = [0; half_block]
+    for k in 0..half_block {
+      entry = entries[half * half_block + k]
+      digit = digit_of(entry.value, shift)
+      totals[digit] += entry.weight
+      digits[half * half_block + k] = u8(digit)
+      weights[k] = entry.weight
+    }
+
+    @weights.push(weights)
+    if half == 0 {
+      var sum = 0
+      for digit in 0..radix {
+        sum += totals[digit]
+        parts[digit].sum_to_middle = sum
+      }
+    }
+  }
+
+  for digit in 0..radix {
+    parts[digit].bits = masks.bitmask_x32(k => digits[k] <= u8(digit))
+  }
+
+  @rows.push(parts)
+}
+
+// Totals the entries that are before the position in its section, and have at most this digit.
+pub inline fn Level.weight_before(self, position: Size, digit: Digit) -> Int {
+  part = @rows[position / block_size][digit]
+  chosen = (u64(part.bits) & toward_middle(position)) >> (position & half_block)
+  weights = @weights[position / half_block]
+
+  var between = 0
+  for k in 0..half_block {
+    between += if chosen & (u64(1) << k) != 0 { weights[k] } else { 0 }
+  }
+
+  part.sum_to_middle + side_of_middle(position) * between
+}
+
+// Counts the entries with exactly this digit from the middle of the position's block up to the
+// position. The count is negative in a block's first half.
+pub inline fn Level.count_from_middle(self, position: Size, digit: Digit) -> Int {
+  parts = @rows[position / block_size]
+  lower = if digit > 0 { parts[digit - 1].bits } else { 0 }
+  side_of_middle(position) * (u64(parts[digit].bits ^ lower) & toward_middle(position)).count_ones()
+}
+
+// Returns a bit for each entry that lies between the position and the middle of its block.
+inline fn toward_middle(position: Size) -> u64 {
+  ((u64(1) << (position % block_size)) - 1) ^ ((1 << half_block) - 1)
+}
+
+// Returns -1 in a block's first half, and 1 in its second, without a branch.
+inline fn side_of_middle(position: Size) -> Int { 2 * (position / half_block % 2) - 1 }
+
+pub fn Level.memory_bytes(self) -> Int { 12 * radix * @rows.size + 8 * half_block * @weights.size }
