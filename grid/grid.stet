@@ -24,7 +24,7 @@ pub type Grid { band_bits: Shift, bands: List<Band>, samples: List<Sample>, cell
 pub fn Grid.new(take points: Tally) -> Grid {
   side = points.side
   var cells = points.finish()
-  entry_count = cells.entry_count()
+  entry_count = cells.entry_count
 
   var band_bits: Shift = digit_bits
   while sample_count(side, 1 << band_bits) > max(entry_count, side) { band_bits += digit_bits }

@@ -5,6 +5,7 @@
 // lookup starts from that sample, and its row picks out the weights to add or take away, from half
 // a block.
 
+import hint
 import masks
 
 pub const digit_bits = 4
@@ -22,12 +23,20 @@ pub inline fn digit_of(value: Size, shift: Shift) -> Digit { (value >> shift) % 
 // A block's part of one row. Its bits and its sample lie side by side, to cost one cache miss.
 type RowPart { sum_to_middle: Int, bits: u32 }
 
-pub type Level { rows: List<[RowPart; radix]>, weights: List<[Int; half_block]> }
+// The low or the high 32 bits of the weights in half a block.
+type Words = [u32; half_block]
+
+// `highs` stops after the last weight that needs it, so it's usually empty.
+pub type Level {
+  rows: List<[RowPart; radix]> = [],
+  lows: List<Words> = [],
+  highs: List<Words> = [],
+}
 
 pub fn Level.new(block_capacity: Size) -> Level {
-  var level = Level { rows: [], weights: [] }
+  var level = Level {}
   level.rows.reserve_exact(block_capacity)
-  level.weights.reserve_exact(2 * block_capacity)
+  level.lows.reserve_exact(2 * block_capacity)
   level
 }
 
@@ -56,16 +65,18 @@ inline fn Level.add_block(edit self, entries: [Entry], shift: Shift, edit totals
 
   var digits = [u8(0); block_size], parts = [RowPart { sum_to_middle: 0, bits: 0 }; radix]
   for half in 0..2 {
-    var weights = [0; half_block]
+    var lows = [u32(0); half_block], all_bits = 0
     for k in 0..half_block {
       entry = entries[half * half_block + k]
       digit = digit_of(entry.value, shift)
       totals[digit] += entry.weight
       digits[half * half_block + k] = u8(digit)
-      weights[k] = entry.weight
+      lows[k] = u32(entry.weight & 0xffff_ffff)
+      all_bits |= entry.weight
     }
 
-    @weights.push(weights)
+    if all_bits >> 32 != 0 { @add_highs(entries.chunk(half, half_block)) }
+    @lows.push(lows)
     if half == 0 {
       var sum = 0
       for digit in 0..radix {
@@ -82,18 +93,30 @@ inline fn Level.add_block(edit self, entries: [Entry], shift: Shift, edit totals
   @rows.push(parts)
 }
 
+fn Level.add_highs(edit self, entries: [Entry]) {
+  hint.no_inline()
+  @highs.grow_to(@lows.size + 1, [0; half_block])
+  for k, entry in entries { @highs[@lows.size][k] = u32(entry.weight >> 32) }
+}
+
 // Totals the entries that are before the position in its section, and have at most this digit.
 pub inline fn Level.weight_before(self, position: Size, digit: Digit) -> Int {
   part = @rows[position / block_size][digit]
   chosen = (u64(part.bits) & toward_middle(position)) >> (position & half_block)
-  weights = @weights[position / half_block]
 
-  var between = 0
-  for k in 0..half_block {
-    between += if chosen & (u64(1) << k) != 0 { weights[k] } else { 0 }
-  }
+  var between = sum_chosen(@lows[position / half_block], chosen)
+  if @highs.get(position / half_block) is some(highs) { between += sum_chosen(highs, chosen) << 32 }
 
   part.sum_to_middle + side_of_middle(position) * between
+}
+
+inline fn sum_chosen(words: Words, chosen: u64) -> Int {
+  var sum = 0
+  for k in 0..half_block {
+    sum += if chosen & (u64(1) << k) != 0 { Int(words[k]) } else { 0 }
+  }
+
+  sum
 }
 
 // Counts the entries with exactly this digit from the middle of the position's block up to the
@@ -112,4 +135,6 @@ inline fn toward_middle(position: Size) -> u64 {
 // Returns -1 in a block's first half, and 1 in its second, without a branch.
 inline fn side_of_middle(position: Size) -> Int { 2 * (position / half_block % 2) - 1 }
 
-pub fn Level.memory_bytes(self) -> Int { 12 * radix * @rows.size + 8 * half_block * @weights.size }
+pub fn Level.memory_bytes(self) -> Int {
+  12 * radix * @rows.size + 4 * half_block * (@lows.size + @highs.size)
+}

@@ -95,20 +95,34 @@ pub fn Tally.finish(take self) -> Cells {
     for slot in 0..queue_size { @raise(@queued_cells[slot], @queued_weights[slot]) }
   }
 
-  Cells { columns: @lists.into_columns(), row_starts: @row_starts, counters: @counters }
+  columns = @lists.into_columns()
+  whole_count = count_used(@counters) + columns.sum(column => column.size)
+  extra_pieces = columns.sum(column => column.sum(entry => (entry.weight - 1) / max_piece))
+
+  // The wavelet is smaller and faster if every weight fits in 32 bits, so heavy cells are cut into
+  // pieces unless there would be too many.
+  is_cut = extra_pieces <= whole_count / 4
+  Cells {
+    entry_count: whole_count + if is_cut { extra_pieces } else { 0 },
+    max_weight: if is_cut { max_piece } else { Int.max_value() },
+    columns,
+    row_starts: @row_starts,
+    counters: @counters,
+  }
 }
 
-// The cells that have any weight. A cell has two entries if both the table and a list have part of
-// its weight.
+const max_piece = (1 << 32) - 1
+
+simd fn count_used(counters: [u32]) -> Int { counters.count(weight => weight != 0) }
+
+// The cells that have any weight. A cell's weight may be spread over several entries.
 pub type Cells {
+  pub readonly entry_count: Size,
+  max_weight: Int,
   columns: List<List<Entry>>,
   row_starts: List<Size>,
   counters: List<u32>,
   rows_taken: Size = 0,
-}
-
-pub simd fn Cells.entry_count(self) -> Size {
-  @counters.count(weight => weight != 0) + @columns.sum(column => column.size)
 }
 
 // Some rows' entries, from the last column to the first, with each one's row as its value. Those in
@@ -126,9 +140,11 @@ pub fn Cells.take_rows(edit self, end: Size, edit rows: Rows) {
     }
 
     edit column = @columns[x]
-    while column.last() is some(entry) and entry.value < end {
-      rows.entries.push(entry)
-      column.pop()
+    while edit column.last() is some(cell) and cell.value < end {
+      weight = min(cell.weight, @max_weight)
+      rows.entries.push(Entry { value: cell.value, weight })
+      cell.weight -= weight
+      if cell.weight == 0 { column.pop() }
     }
 
     rows.ends[x] = rows.entries.size

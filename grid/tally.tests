@@ -44,3 +44,16 @@ test "a table is made only once the points pay for it" {
 
   expect not small.counters.is_empty() and large.counters.is_empty()
 }
+
+test "a heavy cell is cut into pieces only if they're few beside the other cells" {
+  (weight, piece_count) =
+    each((max_piece, 1), (3 * max_piece, 3), (3 * max_piece + 1, 4), (1 << 62, 1))
+  var tally = Tally.new(21), rows = Rows {}
+  for y in 0..20 { tally.add(0, y, 1) }
+  tally.add(20, 20, weight)
+
+  var cells = tally.finish()
+  cells.take_rows(21, edit rows)
+  expect rows.ends[20] == piece_count and rows.entries.size == cells.entry_count
+  expect rows.entries[..piece_count].sum(piece => piece.weight) == weight
+}
