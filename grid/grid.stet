@@ -51,15 +51,9 @@ fn sample_count(side: Size, band_height: Int) -> i128 {
 
 fn Grid.add_band(edit self, edit rows: Rows, edit earlier_weights: [Int]) {
   first_sample = @samples.size
-  for x, end in rows.ends {
-    @samples.push(Sample { earlier_weight: earlier_weights[x], end })
-  }
-
-  var weight = 0, at = 0
-  for x, end in reverse rows.ends {
-    for entry in rows.entries[at..end] { weight += entry.weight }
-    earlier_weights[x] += weight
-    at = end
+  for x, column in rows.columns {
+    @samples.push(Sample { earlier_weight: earlier_weights[x], end: column.end })
+    earlier_weights[x] += column.weight
   }
 
   start = @cells.add_section(edit rows.entries)

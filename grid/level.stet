@@ -63,34 +63,37 @@ pub simd fn Level.add_section(edit self, entries: [Entry], shift: Shift) {
 inline fn Level.add_block(edit self, entries: [Entry], shift: Shift, edit totals: [Int; radix]) {
   require entries.size == block_size
 
-  var digits = [u8(0); block_size], parts = [RowPart { sum_to_middle: 0, bits: 0 }; radix]
-  for half in 0..2 {
-    var lows = [u32(0); half_block], all_bits = 0
-    for k in 0..half_block {
-      entry = entries[half * half_block + k]
-      digit = digit_of(entry.value, shift)
-      totals[digit] += entry.weight
-      digits[half * half_block + k] = u8(digit)
-      lows[k] = u32(entry.weight & 0xffff_ffff)
-      all_bits |= entry.weight
-    }
-
-    if all_bits >> 32 != 0 { @add_highs(entries.chunk(half, half_block)) }
-    @lows.push(lows)
-    if half == 0 {
-      var sum = 0
-      for digit in 0..radix {
-        sum += totals[digit]
-        parts[digit].sum_to_middle = sum
-      }
-    }
+  var digits = [u8(0); block_size]
+  for k in 0..block_size {
+    digits[k] = u8((u64(entries[k].value) >> shift) & (radix - 1))
   }
 
+  var parts = [RowPart { sum_to_middle: 0, bits: 0 }; radix], sum = 0
+  for k in 0..half_block { totals[digits[k]] += entries[k].weight }
   for digit in 0..radix {
-    parts[digit].bits = masks.bitmask_x32(k => digits[k] <= u8(digit))
+    sum += totals[digit]
+    bits = masks.bitmask_x32(k => i8(digits[k]) <= i8(digit))
+    parts[digit] = RowPart { sum_to_middle: sum, bits }
   }
+
+  for k in half_block..block_size { totals[digits[k]] += entries[k].weight }
 
   @rows.push(parts)
+  @add_weights(entries[..half_block])
+  @add_weights(entries[half_block..])
+}
+
+inline fn Level.add_weights(edit self, entries: [Entry]) {
+  require entries.size == half_block
+
+  var lows = [u32(0); half_block], all_bits = 0
+  for k in 0..half_block {
+    lows[k] = u32(entries[k].weight & 0xffff_ffff)
+    all_bits |= entries[k].weight
+  }
+
+  if all_bits >> 32 != 0 { @add_highs(entries) }
+  @lows.push(lows)
 }
 
 fn Level.add_highs(edit self, entries: [Entry]) {

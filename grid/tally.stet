@@ -125,30 +125,77 @@ pub type Cells {
   rows_taken: Size = 0,
 }
 
-// Some rows' entries, from the last column to the first, with each one's row as its value. Those in
-// column x and after are entries[..ends[x]].
-pub data Rows { entries: List<Entry> = [], ends: List<Size> = [] }
+// Some rows' entries, from the last column to the first, with each one's row as its value.
+pub data Rows { entries: List<Entry> = [], columns: List<ColumnEnd> = [] }
+
+// The entries of a column and those after it are entries[..end], and have this weight.
+pub data ColumnEnd { end: Size, weight: Int }
+
+const counters_per_cache_line = 16
 
 // Moves the remaining cells of the rows before `end` into `rows`, in place of what it held.
 pub fn Cells.take_rows(edit self, end: Size, edit rows: Rows) {
-  rows.entries.clear()
-  rows.ends.grow_to(end, 0)
+  starts = @row_starts.slice(@rows_taken, end) else []
+  rows.columns.grow_to(end, ColumnEnd { end: 0, weight: 0 })
+
+  var count: Size = 0, total = 0
   for x in reverse 0..end {
-    for y in max(x, @rows_taken)..min(end, @row_starts.size) {
-      weight = @counters[@row_starts[y] + x]
-      if weight != 0 { rows.entries.push(Entry { value: y, weight }) }
+    // The processor doesn't fetch ahead by itself in this many rows at once.
+    if x % counters_per_cache_line == 0 {
+      for start in starts { @counters.prefetch(start + x - 3 * counters_per_cache_line) }
     }
+
+    // Nearer the diagonal, a column has cells in only the later rows.
+    own_starts = starts.last_items(end - x)
+    rows.make_room(count + own_starts.size)
+    (used, weight) = copy_used(
+      @counters[min(x, @counters.size)..],
+      own_starts,
+      end - own_starts.size,
+      edit rows.entries[count..],
+    )
+    count += used
+    total += weight
 
     edit column = @columns[x]
     while edit column.last() is some(cell) and cell.value < end {
-      weight = min(cell.weight, @max_weight)
-      rows.entries.push(Entry { value: cell.value, weight })
-      cell.weight -= weight
+      piece = min(cell.weight, @max_weight)
+      rows.make_room(count + 1)
+      rows.entries[count] = Entry { value: cell.value, weight: piece }
+      count += 1
+      total += piece
+      cell.weight -= piece
       if cell.weight == 0 { column.pop() }
     }
 
-    rows.ends[x] = rows.entries.size
+    rows.columns[x] = ColumnEnd { end: count, weight: total }
   }
 
+  rows.entries.truncate(count)
   @rows_taken = end
+}
+
+inline fn Rows.make_room(edit self, size: Int) {
+  if @entries.size < size { @entries.grow_to(size + 256, Entry { value: 0, weight: 0 }) }
+}
+
+// Makes an entry of the counter at each start that isn't 0, and returns their number and weight.
+// Which ones those are is too random to predict, so it writes them all, and keeps only some.
+inline fn copy_used(
+  counters: [u32],
+  starts: [Size],
+  first_row: Size,
+  edit entries: [Entry],
+) -> (Size, Int) {
+  require starts.size <= entries.size, first_row + starts.size <= 1 << 56
+
+  var used: Size = 0, total = 0
+  for k, start in starts {
+    weight = counters[start]
+    entries[used] = Entry { value: first_row + k, weight }
+    used += Int(weight != 0)
+    total += weight
+  }
+
+  (used, total)
 }

@@ -7,9 +7,10 @@ fn weights_of(take tally: Tally, step: Size) -> Map<(Int, Int), Int> {
   for start in 0..side by step {
     end = min(start + step, side)
     cells.take_rows(end, edit rows)
-    expect rows.ends.size == end
-    for x in 0..end {
-      for entry in rows.entries[(rows.ends.get(x + 1) else 0)..rows.ends[x]] {
+    expect rows.columns.size == end
+    for x, column in rows.columns {
+      expect column.weight == rows.entries[..column.end].sum(entry => entry.weight)
+      for entry in rows.entries[(rows.columns.get(x + 1)?.end else 0)..column.end] {
         expect start <= entry.value < end
         weights.get_or_insert((x, entry.value), 0) += entry.weight
       }
@@ -54,6 +55,6 @@ test "a heavy cell is cut into pieces only if they're few beside the other cells
 
   var cells = tally.finish()
   cells.take_rows(21, edit rows)
-  expect rows.ends[20] == piece_count and rows.entries.size == cells.entry_count
+  expect rows.columns[20].end == piece_count and rows.entries.size == cells.entry_count
   expect rows.entries[..piece_count].sum(piece => piece.weight) == weight
 }
