@@ -106,7 +106,7 @@ pub fn Forecaster.freed_by_all(self, deleted: [Run]) -> Int fails Invalid {
 
   // A chunk's span is unbroken, so a chunk that's freed lies inside exactly one joined run.
   var freed = 0
-  for run in runs.joined(deleted) { freed += @freed_by(run) }
+  for run in runs.joined(deleted) { freed += @price(run.first, run.last) }
   freed
 }
 
