@@ -22,6 +22,13 @@ type Sample { earlier_weight: Int, end: Size }
 pub type Grid { band_bits: Shift, bands: List<Band>, samples: List<Sample>, cells: Wavelet }
 
 pub fn Grid.new(take points: Tally) -> Grid {
+  // The tally is freed before the wavelet's rows are made, since those are the two largest things.
+  var grid = Grid.unfinished(points)
+  grid.cells.finish()
+  grid
+}
+
+fn Grid.unfinished(take points: Tally) -> Grid {
   side = points.side
   var cells = points.finish()
   entry_count = cells.entry_count

@@ -18,7 +18,7 @@ pub const half_block = block_size / 2
 
 pub data Entry { value: Size, weight: Int }
 
-pub inline fn digit_of(value: Size, shift: Shift) -> Digit { (value >> shift) % radix }
+pub inline fn digit_of(value: Size, shift: Shift) -> Digit { Int((u64(value) >> shift) % radix) }
 
 // A block's part of one row. Its bits and its sample lie side by side, to cost one cache miss.
 type RowPart { sum_to_middle: Int, bits: u32 }
@@ -26,59 +26,56 @@ type RowPart { sum_to_middle: Int, bits: u32 }
 // The low or the high 32 bits of the weights in half a block.
 type Words = [u32; half_block]
 
-// `highs` stops after the last weight that needs it, so it's usually empty.
+// A section's last block ends with at least one entry of padding, since the position after its last
+// real entry needs a block too. Padding has no weight, and is in no row.
+const padding = radix
+
+type DigitOrPadding = u8 where it <= padding
+type Digits = [DigitOrPadding; block_size]
+
 pub type Level {
   rows: List<[RowPart; radix]> = [],
   lows: List<Words> = [],
+
+  // This stops after the last weight that needs it, so it's usually empty.
   highs: List<Words> = [],
+
+  // These are a sixth of the size of the rows, and stand in for them until the level is finished.
+  digits: List<Digits> = [],
 }
 
 pub fn Level.new(block_capacity: Size) -> Level {
   var level = Level {}
-  level.rows.reserve_exact(block_capacity)
+  level.digits.reserve_exact(block_capacity)
   level.lows.reserve_exact(2 * block_capacity)
   level
 }
 
 // Returns the position at which the next section will start.
-pub fn Level.end(self) -> Size { @rows.size * block_size }
+pub fn Level.end(self) -> Size { @lows.size * half_block }
 
 // Appends the entries as a section, whose sums start again from 0. No weight may be negative, and
 // their total has to fit in an Int.
 pub simd fn Level.add_section(edit self, entries: [Entry], shift: Shift) {
-  var totals = [0; radix], at: Size = 0
+  var at: Size = 0
   while at + block_size <= entries.size {
-    @add_block(entries[at..at + block_size], shift, edit totals)
+    @add_block(entries[at..at + block_size], shift)
     at += block_size
   }
 
-  // The position after the last entry needs a block too, so this one may be empty.
   var padded = [Entry { value: 0, weight: 0 }; block_size]
   for k, entry in entries[at..] { padded[k] = entry }
-  @add_block(padded, shift, edit totals)
-  for edit part in @rows[@rows.size - 1] { part.bits &= (u32(1) << (entries.size - at)) - 1 }
+  @add_block(padded, shift)
+  @digits[@digits.size - 1][entries.size - at..].fill(padding)
 }
 
-// `totals` has the weight so far of each digit.
-inline fn Level.add_block(edit self, entries: [Entry], shift: Shift, edit totals: [Int; radix]) {
+inline fn Level.add_block(edit self, entries: [Entry], shift: Shift) {
   require entries.size == block_size
 
-  var digits = [u8(0); block_size]
-  for k in 0..block_size {
-    digits[k] = u8((u64(entries[k].value) >> shift) & (radix - 1))
-  }
+  var digits: Digits = [0; block_size]
+  for k in 0..block_size { digits[k] = u8(digit_of(entries[k].value, shift)) }
 
-  var parts = [RowPart { sum_to_middle: 0, bits: 0 }; radix], sum = 0
-  for k in 0..half_block { totals[digits[k]] += entries[k].weight }
-  for digit in 0..radix {
-    sum += totals[digit]
-    bits = masks.bitmask_x32(k => i8(digits[k]) <= i8(digit))
-    parts[digit] = RowPart { sum_to_middle: sum, bits }
-  }
-
-  for k in half_block..block_size { totals[digits[k]] += entries[k].weight }
-
-  @rows.push(parts)
+  @digits.push(digits)
   @add_weights(entries[..half_block])
   @add_weights(entries[half_block..])
 }
@@ -100,6 +97,44 @@ fn Level.add_highs(edit self, entries: [Entry]) {
   hint.no_inline()
   @highs.grow_to(@lows.size + 1, [0; half_block])
   for k, entry in entries { @highs[@lows.size][k] = u32(entry.weight >> 32) }
+}
+
+// Makes the rows. Call it once, after the last section is added and before any lookup.
+pub simd fn Level.finish(edit self) {
+  @rows.reserve_exact(@digits.size)
+
+  var totals = [0; padding + 1]
+  for block, digits in @digits.take() {
+    @add_to_totals(2 * block, digits[..half_block], edit totals)
+
+    var parts = [RowPart { sum_to_middle: 0, bits: 0 }; radix], sum = 0
+    for digit in 0..radix {
+      sum += totals[digit]
+      bits = masks.bitmask_x32(k => i8(digits[k]) < i8(digit + 1))
+      parts[digit] = RowPart { sum_to_middle: sum, bits }
+    }
+
+    @rows.push(parts)
+    @add_to_totals(2 * block + 1, digits[half_block..], edit totals)
+    if digits[block_size - 1] == padding { totals.fill(0) }
+  }
+}
+
+// Adds the weights of half a block to the totals of their digits.
+inline fn Level.add_to_totals(
+  self,
+  half: Int,
+  digits: [DigitOrPadding],
+  edit totals: [Int; padding + 1],
+) {
+  require digits.size == half_block
+
+  lows = @lows[half]
+  for k in 0..half_block { totals[digits[k]] += lows[k] }
+
+  if @highs.get(half) is some(highs) {
+    for k in 0..half_block { totals[digits[k]] += Int(highs[k]) << 32 }
+  }
 }
 
 // Totals the entries that are before the position in its section, and have at most this digit.

@@ -3,9 +3,12 @@ import random
 // The entries are added twice, to show that a section doesn't depend on the one before it.
 fn expect_sums_and_counts(entries: [Entry]) {
   var level = Level.new(0)
-  for _ in 0..2 {
-    start = level.end()
-    level.add_section(entries, 0)
+  level.add_section(entries, 0)
+  second_start = level.end()
+  level.add_section(entries, 0)
+  level.finish()
+
+  for start in [0, second_start] {
     for digit in 0..radix {
       var sums: List<Int> = [0], counts: List<Int> = [0]
       for at, entry in entries {

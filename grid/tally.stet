@@ -64,7 +64,7 @@ inline fn Tally.raise(edit self, cell: Int, weight: u32) {
 
 fn spill(edit lists: PointLists, row_starts: [Size], cell: Int, weight: u32) {
   hint.no_inline()
-  y = row_starts.partition_point(start => start > cell)
+  y = row_starts.partition_point(start => start <= cell) - 1
   lists.add(cell - row_starts[y], y, weight)
 }
 
@@ -81,11 +81,9 @@ fn Tally.is_table_worthwhile(self) -> Bool {
   }
 }
 
-// The rows are stored last first, so that the table can be cut short as they're handed over.
 fn Tally.make_table(edit self) {
-  cell_count = cells_in_rows(@side)
-  @row_starts = List<Size>.filled_by(@side, y => cell_count - cells_in_rows(y + 1))
-  @counters = List.filled(cell_count, u32(0))
+  @row_starts = List<Size>.filled_by(@side, y => cells_in_rows(y))
+  @counters = List.filled(cells_in_rows(@side), u32(0))
 }
 
 fn cells_in_rows(row_count: Size) -> Int { row_count * (row_count + 1) / 2 }

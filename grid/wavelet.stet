@@ -44,6 +44,12 @@ pub fn Wavelet.add_section(edit self, edit entries: List<Entry>) -> Size {
   start
 }
 
+// Call this once, after the last section is added and before any query.
+pub fn Wavelet.finish(edit self) {
+  for edit upper in @upper { upper.level.finish() }
+  @lowest.finish()
+}
+
 // Copies a section's entries in the next level's order, and notes their places.
 fn UpperLevel.group_by_digit(edit self, entries: [Entry], start: Size, edit grouped: [Entry]) {
   var next = [0; radix], place: Int = start

@@ -12,6 +12,7 @@ fn Section.new(entries: [Entry], max_limit: Size) -> Section {
   var other = entries.reversed(), own = copy entries
   _ = wavelet.add_section(edit other)
   start = wavelet.add_section(edit own)
+  wavelet.finish()
   Section { wavelet, start }
 }
 
