@@ -99,14 +99,14 @@ pub fn Forecaster.freed_by(self, run: Run) -> Int fails Invalid {
 
 // Returns the bytes that deleting all of the runs would free. They may touch, overlap or repeat,
 // and be in any order.
-pub fn Forecaster.freed_by_all(self, deleted: [Run]) -> Int fails Invalid {
+pub simd fn Forecaster.freed_by_all(self, deleted: [Run]) -> Int fails Invalid {
   tested claim succeeds == every run in deleted { 0 <= run.first <= run.last < @backup_count }
 
   for run in deleted { check_run(run, @backup_count) }
 
   // A chunk's span is unbroken, so a chunk that's freed lies inside exactly one joined run.
   var freed = 0
-  for run in runs.joined(deleted) { freed += @price(run.first, run.last) }
+  for run in runs.joined(deleted) { freed += @grid.corner(run.first, run.last) }
   freed
 }
 
@@ -160,7 +160,7 @@ pub fn Forecaster.suggest(self, wanted: Int, protected: [Int]) -> Suggestion fai
 pub fn Forecaster.memory_bytes(self) -> Int { @grid.memory_bytes() }
 
 // freed_by, for a run that's known to be valid.
-fn Forecaster.price(self, first: Int, last: Int) -> Int { @grid.corner(first, last) }
+simd fn Forecaster.price(self, first: Size, last: Size) -> Int { @grid.corner(first, last) }
 
 // This holds whenever the totals are exact, since no chunk has a negative size.
 spec fn Forecaster.more_never_frees_less(self) -> Bool {

@@ -57,30 +57,33 @@ fn sample_count(side: Size, band_height: Int) -> i128 {
 }
 
 fn Grid.add_band(edit self, edit rows: Rows, edit earlier_weights: [Int]) {
-  first_sample = @samples.size
+  start = @cells.add_section(edit rows.entries)
+  @bands.push(Band { first_sample: @samples.size, start })
+
   for x, column in rows.columns {
-    @samples.push(Sample { earlier_weight: earlier_weights[x], end: column.end })
+    @samples.push(Sample { earlier_weight: earlier_weights[x], end: start + column.end })
     earlier_weights[x] += column.weight
   }
-
-  start = @cells.add_section(edit rows.entries)
-  @bands.push(Band { first_sample, start })
 }
 
 // Totals the columns x_start..x_end, in the rows y_start..y_end. Both ends are exclusive.
-pub fn Grid.total(self, x_start: Size, x_end: Size, y_start: Size, y_end: Size) -> Int {
-  rows_before_end = @corner(x_start, y_end - 1) - @corner(x_end, y_end - 1)
-  rows_before_start = @corner(x_start, y_start - 1) - @corner(x_end, y_start - 1)
-  rows_before_end - rows_before_start
+pub simd fn Grid.total(self, x_start: Size, x_end: Size, y_start: Size, y_end: Size) -> Int {
+  @strip(x_start, x_end, y_end) - @strip(x_start, x_end, y_start)
 }
 
-// Totals column x and those after it, in the rows up to and including y.
-pub simd fn Grid.corner(self, x: Size, y: Int) -> Int {
-  if x > y { return 0 }
+// Totals the columns x_start..x_end, in the rows before y_end.
+inline fn Grid.strip(self, x_start: Size, x_end: Size, y_end: Size) -> Int {
+  if x_start >= y_end { return 0 }
+  @corner(x_start, y_end - 1) - if x_end < y_end { @corner(x_end, y_end - 1) } else { 0 }
+}
+
+// Totals column x and those after it, in the rows up to and including y. Call it from a simd fn.
+pub inline fn Grid.corner(self, x: Size, y: Size) -> Int {
+  require x <= y
 
   band = @bands[y >> @band_bits]
   sample = @samples[band.first_sample + x]
-  sample.earlier_weight + @cells.weight_up_to(band.start, band.start + sample.end, y)
+  sample.earlier_weight + @cells.weight_up_to(band.start, sample.end, y)
 }
 
 pub fn Grid.memory_bytes(self) -> Int { 16 * (@bands.size + @samples.size) + @cells.memory_bytes() }
