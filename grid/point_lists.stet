@@ -7,6 +7,9 @@ pub type PointLists {
   columns: List<Column>,
   pub readonly entry_count: Size = 0,
 
+  // Points are filed a batch at a time, so that their cache misses overlap.
+  unfiled: List<(Size, Entry)> = [],
+
   // Scratch space for merging a column. It's all zeros between calls.
   row_weights: List<Int>,
 }
@@ -16,25 +19,43 @@ pub type PointLists {
 type Column { entries: List<Entry> = [], merge_at: Int = min_merge_size }
 
 const min_merge_size = 16
+const batch_size = 32
 
 pub fn PointLists.new(side: Size) -> PointLists {
   PointLists { columns: List.filled(side, Column {}), row_weights: List.filled(side, 0) }
 }
 
 pub fn PointLists.add(edit self, x: Size, y: Size, weight: Int) {
-  edit column = @columns[x]
-  column.entries.push(Entry { value: y, weight })
-  @entry_count += 1
-  if column.entries.size >= column.merge_at { @entry_count -= column.merge(edit @row_weights) }
+  @columns.prefetch(x)
+  @unfiled.push((x, Entry { value: y, weight }))
+  if @unfiled.size >= batch_size { @file_batch() }
+}
+
+fn PointLists.file_batch(edit self) {
+  for (x, _) in @unfiled { @columns[x].entries.prefetch(@columns[x].entries.size) }
+
+  for (x, entry) in @unfiled {
+    edit column = @columns[x]
+    column.entries.push(entry)
+    @entry_count += 1
+    if column.entries.size >= column.merge_at { @entry_count -= column.merge(edit @row_weights) }
+  }
+
+  @unfiled.clear()
 }
 
 // Returns each column's cells, highest row first.
 pub fn PointLists.into_columns(take self) -> List<List<Entry>> {
+  @file_batch()
+
   var merged = List<List<Entry>>()
   merged.reserve(@columns.size)
   for edit column in @columns {
-    _ = column.merge(edit @row_weights)
-    column.entries.sort_by_int(entry => -entry.value)
+    if not column.entries.is_empty() {
+      _ = column.merge(edit @row_weights)
+      column.entries.sort_by_int(entry => -entry.value)
+    }
+
     merged.push(column.entries.take())
   }
 
