@@ -45,12 +45,12 @@ pub fn Builder.new(backup_count: Size) -> Builder {
 
 // Add each stored chunk once, however many backups hold it. A chunk that's refused changes nothing.
 pub inline fn Builder.add(edit self, chunk: Chunk) fails Invalid {
-  tested claim succeeds
+  claim succeeds
     == (0 <= chunk.first <= chunk.last < @points.side
       and chunk.size >= 0
       and old @total_bytes + chunk.size <= Int.max_value())
 
-  tested claim if succeeds {
+  claim if succeeds {
     @total_bytes == old @total_bytes + chunk.size
   } else {
     identical(self, old self)
@@ -90,8 +90,8 @@ pub fn Forecaster.new(backup_count: Size, chunks: [Chunk]) -> Forecaster fails I
 
 // Returns the bytes that deleting the run would free.
 pub fn Forecaster.freed_by(self, run: Run) -> Int fails Invalid {
-  tested claim succeeds == (0 <= run.first <= run.last < @backup_count)
-  tested claim if succeeds { result == @price(run.first, run.last) }
+  claim succeeds == (0 <= run.first <= run.last < @backup_count)
+  claim if succeeds { result == @price(run.first, run.last) }
 
   check_run(run, @backup_count)
   @price(run.first, run.last)
@@ -100,7 +100,7 @@ pub fn Forecaster.freed_by(self, run: Run) -> Int fails Invalid {
 // Returns the bytes that deleting all of the runs would free. They may touch, overlap or repeat,
 // and be in any order.
 pub simd fn Forecaster.freed_by_all(self, deleted: [Run]) -> Int fails Invalid {
-  tested claim succeeds == every run in deleted { 0 <= run.first <= run.last < @backup_count }
+  claim succeeds == every run in deleted { 0 <= run.first <= run.last < @backup_count }
 
   for run in deleted { check_run(run, @backup_count) }
 
@@ -113,8 +113,7 @@ pub simd fn Forecaster.freed_by_all(self, deleted: [Run]) -> Int fails Invalid {
 // Totals any rectangle of the grid: the chunks whose first backup is one of `firsts`, and whose
 // last is one of `lasts`.
 pub fn Forecaster.bytes_in(self, firsts: Run, lasts: Run) -> Int fails Invalid {
-  tested claim succeeds
-    == every run in [firsts, lasts] { 0 <= run.first <= run.last < @backup_count }
+  claim succeeds == every run in [firsts, lasts] { 0 <= run.first <= run.last < @backup_count }
 
   check_run(firsts, @backup_count)
   check_run(lasts, @backup_count)
@@ -124,20 +123,20 @@ pub fn Forecaster.bytes_in(self, firsts: Run, lasts: Run) -> Int fails Invalid {
 // Finds the shortest run that frees at least `wanted` bytes and includes no protected backup. Of
 // equally short runs, it chooses the oldest. `protected` may be in any order, and have repeats.
 pub fn Forecaster.suggest(self, wanted: Int, protected: [Int]) -> Suggestion fails Invalid {
-  tested claim succeeds == every backup in protected { 0 <= backup < @backup_count }
-  tested claim if succeeds { (result is :not_needed) == (wanted <= 0) }
+  claim succeeds == every backup in protected { 0 <= backup < @backup_count }
+  claim if succeeds { (result is :not_needed) == (wanted <= 0) }
 
   // Following a suggestion never loses a protected backup, or leaves the caller short of space.
-  tested claim if succeeds and result is :delete(run) {
+  claim if succeeds and result is :delete(run) {
     every backup in protected { backup < run.first or backup > run.last }
   }
 
-  tested claim if succeeds and result is :delete(run) {
+  claim if succeeds and result is :delete(run) {
     0 <= run.first <= run.last < @backup_count and @freed_by(run) >= wanted
   }
 
   // Nor does it lose more backups, or newer ones, than another run would have.
-  tested claim if succeeds and wanted > 0 and @more_never_frees_less() {
+  claim if succeeds and wanted > 0 and @more_never_frees_less() {
     every last in 0..@backup_count {
       every first in 0..=last {
         if @price(first, last) >= wanted
@@ -164,17 +163,19 @@ simd fn Forecaster.price(self, first: Size, last: Size) -> Int { @grid.corner(fi
 
 // This holds whenever the totals are exact, since no chunk has a negative size.
 spec fn Forecaster.more_never_frees_less(self) -> Bool {
-  every last in 0..@backup_count {
-    every first in 0..=last {
-      every earlier in 0..first { @price(earlier, last) >= @price(first, last) }
+  every later in 0..@backup_count {
+    every last in 0..=later {
+      every first in 0..=last {
+        every earlier in 0..=first { @price(earlier, later) >= @price(first, last) }
+      }
     }
   }
 }
 
 // Returns whether each backup is one of those chosen.
 fn mark_backups(chosen: [Int], backup_count: Size) -> List<Bool> fails Invalid {
-  tested claim succeeds == every backup in chosen { 0 <= backup < backup_count }
-  tested claim if succeeds {
+  claim succeeds == every backup in chosen { 0 <= backup < backup_count }
+  claim if succeeds {
     result.size == backup_count
       and every backup in 0..backup_count { result[backup] == chosen.has(backup) }
   }

@@ -9,7 +9,7 @@ pub fn joined(runs: [Run]) -> List<Run> {
 
   // The same backups are deleted, and one that's kept lies between any two of the joined runs.
   tested claim every backup: Int { covers(result, backup) == covers(runs, backup) }
-  tested claim are_apart(result)
+  claim are_apart(result)
   tested claim every run in result { 0 <= run.first <= run.last and covers(runs, run.last) }
 
   var whole = oldest_first(runs)

@@ -9,19 +9,21 @@ import ./runs { Run }
 // frees_enough(first, last) for each backup.
 pub fn shortest_run(is_protected: [Bool], frees_enough: pure fn(Int, Int) -> Bool) -> Run? {
   spec backup_count = is_protected.size
-  spec more_never_frees_less = every last in 0..backup_count {
-    every first in 0..=last {
-      every earlier in 0..first {
-        if frees_enough(first, last) { frees_enough(earlier, last) }
+  spec more_never_frees_less = every later in 0..backup_count {
+    every to in 0..=later {
+      every from in 0..=to {
+        every earlier in 0..=from {
+          if frees_enough(from, to) { frees_enough(earlier, later) }
+        }
       }
     }
   }
 
-  tested claim if result is some(run) {
+  claim if result is some(run) {
     may_delete(is_protected, run.first, run.last) and frees_enough(run.first, run.last)
   }
 
-  tested claim if more_never_frees_less {
+  claim if more_never_frees_less {
     every to in 0..backup_count {
       every from in 0..=to {
         if may_delete(is_protected, from, to) and frees_enough(from, to) {
@@ -33,6 +35,23 @@ pub fn shortest_run(is_protected: [Bool], frees_enough: pure fn(Int, Int) -> Boo
 
   var best: Run? = none, start: Size = 0
   while start < is_protected.size {
+    invariant start == 0 or start > backup_count or is_protected[start - 1]
+    invariant if best is some(run) {
+      run.last < start
+        and may_delete(is_protected, run.first, run.last)
+        and frees_enough(run.first, run.last)
+    }
+
+    invariant if more_never_frees_less {
+      every to in 0..backup_count {
+        every from in 0..=to {
+          if from < start and may_delete(is_protected, from, to) and frees_enough(from, to) {
+            best is some(run) and is_no_worse(run, from, to)
+          }
+        }
+      }
+    }
+
     end = start + (is_protected[start..].find(true) else is_protected.size - start)
     best = improve(best, start, end, frees_enough)
     start = end + 1
@@ -52,9 +71,63 @@ fn improve(
   end: Size,
   frees_enough: pure fn(Int, Int) -> Bool,
 ) -> Run? {
+  proved require if best_so_far is some(run) { 0 <= run.first <= run.last < start }
+
+  spec more_never_frees_less = every later in 0..end {
+    every to in 0..=later {
+      every from in 0..=to {
+        every earlier in 0..=from {
+          if frees_enough(from, to) { frees_enough(earlier, later) }
+        }
+      }
+    }
+  }
+
+  claim result == best_so_far
+    or (result is some(run)
+      and start <= run.first <= run.last < end
+      and frees_enough(run.first, run.last))
+  claim if best_so_far is some(earlier) {
+    result is some(run) and is_no_worse(run, earlier.first, earlier.last)
+  }
+
+  claim if more_never_frees_less {
+    every to in start..end {
+      every from in start..=to {
+        if frees_enough(from, to) { result is some(run) and is_no_worse(run, from, to) }
+      }
+    }
+  }
+
   var best = best_so_far, first: Int = start, lookahead = 0
   var length = if best is some(run) { run.last - run.first } else { end - start }
   while first < end and length > 0 {
+    invariant first >= start and lookahead >= 0
+    invariant if best is some(run) {
+      run.first < first and length == run.last - run.first and length >= 0
+    } else {
+      length == end - start
+    }
+
+    invariant best == best_so_far
+      or (best is some(run)
+        and start <= run.first <= run.last < end
+        and frees_enough(run.first, run.last))
+    invariant if best_so_far is some(earlier) {
+      best is some(run) and is_no_worse(run, earlier.first, earlier.last)
+    }
+
+    // No run that starts before the window does can beat the best.
+    invariant if more_never_frees_less {
+      every to in start..end {
+        every from in start..=to {
+          if from < first and frees_enough(from, to) {
+            best is some(run) and is_no_worse(run, from, to)
+          }
+        }
+      }
+    }
+
     last = min(first + length, end) - 1
     reach = min(last + lookahead / steps_per_backup, end - 1)
     if not frees_enough(first, reach) {
@@ -77,9 +150,17 @@ fn improve(
 
 // Returns where the shortest run from `first` that frees enough ends, given that first..=last does.
 fn earliest_last(first: Int, last: Int, frees_enough: pure fn(Int, Int) -> Bool) -> Int {
+  proved require first <= last, frees_enough(first, last)
+
+  claim first <= result <= last and frees_enough(first, result)
+  claim result == first or not frees_enough(first, result - 1)
+
   // The answer is usually near `last`, so the steps back start small.
   var too_early = first - 1, enough = last, step = 1
   while enough - too_early > 1 {
+    invariant first - 1 <= too_early < enough <= last and step > 0 and frees_enough(first, enough)
+    invariant too_early < first or not frees_enough(first, too_early)
+
     step = min(step, (enough - too_early) / 2)
     if frees_enough(first, enough - step) { enough -= step } else { too_early = enough - step }
     step *= 2
