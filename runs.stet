@@ -8,16 +8,29 @@ pub fn joined(runs: [Run]) -> List<Run> {
   require every run in runs { 0 <= run.first <= run.last }
 
   // The same backups are deleted, and one that's kept lies between any two of the joined runs.
-  tested claim every backup: Int { covers(result, backup) == covers(runs, backup) }
+  claim every backup: Int { covers(result, backup) == covers(runs, backup) }
   claim are_apart(result)
-  tested claim every run in result { 0 <= run.first <= run.last and covers(runs, run.last) }
+  claim every run in result { 0 <= run.first <= run.last and covers(runs, run.last) }
 
   var whole = oldest_first(runs)
+  spec sorted = whole
   var latest = whole.first() else return whole
 
   // Whether a run joins the latest is too random to predict, so this has no branch for it.
   var finished = 0
   for at in 0..whole.size {
+    invariant whole.size == sorted.size and 0 <= finished <= max(at - 1, 0)
+    invariant every later in at..whole.size { whole[later] == sorted[later] }
+    invariant whole[finished] == latest and latest.first <= sorted[max(at - 1, 0)].first
+    invariant are_apart(whole[..finished + 1])
+    invariant every run in whole[..finished + 1] {
+      0 <= run.first <= run.last and covers(runs, run.last)
+    }
+
+    invariant every backup: Int {
+      covers(whole[..finished + 1], backup) == covers(sorted[..max(at, 1)], backup)
+    }
+
     run = whole[at]
     is_apart = Int(run.first - 1 > latest.last)
     latest = Run {
@@ -37,20 +50,92 @@ pub fn joined(runs: [Run]) -> List<Run> {
 const max_ranked = 64
 
 simd fn oldest_first(runs: [Run]) -> List<Run> {
+  claim every run in result { runs.has(run) }
+  claim every run in runs { result.has(run) }
+  claim every later in 0..result.size {
+    every earlier in 0..later { result[earlier].first <= result[later].first }
+  }
+
   if runs.size > max_ranked or not runs.all(run => 0 <= run.first < (1 << 31) / max_ranked) {
     return runs.sorted_by(run => run.first)
   }
 
-  // A run's position makes its key unique, so the number of lower keys is its place.
-  var keys = [i32(0); max_ranked], places = [i32(0); max_ranked]
+  // A run's position makes its key unique.
+  var keys = [i32(0); max_ranked]
   for at, run in runs { keys[at] = i32(run.first * max_ranked + at) }
-  for key in keys[..runs.size] {
-    for k in 0..max_ranked { places[k] += i32(Int(keys[k] > key)) }
-  }
+  places = ranks(keys, runs.size)
 
   var sorted = copy runs
-  for at, run in runs { sorted[places[at]] = run }
+  for at, run in runs {
+    invariant sorted.size == runs.size
+      and every done in 0..at { sorted[places[done]] == runs[done] }
+
+    sorted[places[at]] = run
+  }
+
   sorted
+}
+
+// Returns where each of the first `count` keys would be if they were sorted.
+inline fn ranks(keys: [i32; max_ranked], count: Size) -> [i32; max_ranked] {
+  proved require count <= max_ranked
+  proved require every a in 0..count {
+    every b in 0..a { keys[a] != keys[b] }
+  }
+
+  claim every a in 0..count {
+    every b in 0..count { (result[a] < result[b]) == (keys[a] < keys[b]) }
+  }
+
+  claim every a in 0..count { 0 <= result[a] < count }
+  claim every place in 0..count {
+    any a in 0..count { result[a] == place }
+  }
+
+  var places = [i32(0); max_ranked]
+  for at in 0..count {
+    invariant every k in 0..max_ranked { places[k] == count_below(keys, at, keys[k]) }
+
+    for k in 0..max_ranked {
+      invariant every j in 0..max_ranked {
+        places[j] == count_below(keys, if j < k { at + 1 } else { at }, keys[j])
+      }
+
+      places[k] += i32(Int(keys[k] > keys[at]))
+    }
+  }
+
+  prove every a in 0..count {
+    every b in 0..count {
+      places[a] < count and if keys[a] < keys[b] { places[a] < places[b] }
+    }
+  } by {
+    higher_key_has_more_below(keys, count, a, b)
+  }
+
+  proof pigeonhole_in_range(places[..count], place => Int(place), 0, count)
+  places
+}
+
+spec fn count_below(keys: [i32], count: Int, limit: Int) -> Int {
+  require 0 <= count <= keys.size
+  claim 0 <= result <= count
+
+  if count == 0 {
+    0
+  } else {
+    count_below(keys, count - 1, limit) + Int(keys[count - 1] < limit)
+  }
+}
+
+proof fn higher_key_has_more_below(keys: [i32], count: Int, a: Int, b: Int) {
+  require 0 <= count <= keys.size, 0 <= a < keys.size, 0 <= b < keys.size
+
+  spec up_to_a = count_below(keys, count, keys[a]) + Int(a < count)
+  claim up_to_a <= count
+  claim if keys[a] < keys[b] { up_to_a <= count_below(keys, count, keys[b]) }
+
+  if count > 0 { higher_key_has_more_below(keys, count - 1, a, b) }
 }
 
 spec fn covers(runs: [Run], backup: Int) -> Bool {
