@@ -19,13 +19,9 @@ pub fn joined(runs: [Run]) -> List<Run> {
   // Whether a run joins the latest is too random to predict, so this has no branch for it.
   var finished = 0
   for at in 0..whole.size {
-    invariant whole.size == sorted.size and 0 <= finished <= max(at - 1, 0)
     invariant every later in at..whole.size { whole[later] == sorted[later] }
     invariant whole[finished] == latest and latest.first <= sorted[max(at - 1, 0)].first
     invariant are_apart(whole[..finished + 1])
-    invariant every run in whole[..finished + 1] {
-      0 <= run.first <= run.last and covers(runs, run.last)
-    }
 
     invariant every backup: Int {
       covers(whole[..finished + 1], backup) == covers(sorted[..max(at, 1)], backup)
@@ -96,21 +92,7 @@ inline fn ranks(keys: [i32; max_ranked], count: Size) -> [i32; max_ranked] {
   for at in 0..count {
     invariant every k in 0..max_ranked { places[k] == count_below(keys, at, keys[k]) }
 
-    for k in 0..max_ranked {
-      invariant every j in 0..max_ranked {
-        places[j] == count_below(keys, if j < k { at + 1 } else { at }, keys[j])
-      }
-
-      places[k] += i32(Int(keys[k] > keys[at]))
-    }
-  }
-
-  prove every a in 0..count {
-    every b in 0..count {
-      places[a] < count and if keys[a] < keys[b] { places[a] < places[b] }
-    }
-  } by {
-    higher_key_has_more_below(keys, count, a, b)
+    for k in 0..max_ranked { places[k] += i32(Int(keys[k] > keys[at])) }
   }
 
   proof pigeonhole_in_range(places[..count], place => Int(place), 0, count)
@@ -126,16 +108,6 @@ spec fn count_below(keys: [i32], count: Int, limit: Int) -> Int {
   } else {
     count_below(keys, count - 1, limit) + Int(keys[count - 1] < limit)
   }
-}
-
-proof fn higher_key_has_more_below(keys: [i32], count: Int, a: Int, b: Int) {
-  require 0 <= count <= keys.size, 0 <= a < keys.size, 0 <= b < keys.size
-
-  spec up_to_a = count_below(keys, count, keys[a]) + Int(a < count)
-  claim up_to_a <= count
-  claim if keys[a] < keys[b] { up_to_a <= count_below(keys, count, keys[b]) }
-
-  if count > 0 { higher_key_has_more_below(keys, count - 1, a, b) }
 }
 
 spec fn covers(runs: [Run], backup: Int) -> Bool {

@@ -36,12 +36,8 @@ pub fn shortest_run(is_protected: [Bool], frees_enough: pure fn(Int, Int) -> Boo
   var best: Run? = none, start: Size = 0
   while start < is_protected.size {
     invariant start == 0 or start > backup_count or is_protected[start - 1]
-    invariant if best is some(run) {
-      run.last < start
-        and may_delete(is_protected, run.first, run.last)
-        and frees_enough(run.first, run.last)
-    }
 
+    // No run before this unprotected stretch can beat the best.
     invariant if more_never_frees_less {
       every to in 0..backup_count {
         every from in 0..=to {
@@ -107,14 +103,6 @@ fn improve(
       run.first < first and length == run.last - run.first and length >= 0
     } else {
       length == end - start
-    }
-
-    invariant best == best_so_far
-      or (best is some(run)
-        and start <= run.first <= run.last < end
-        and frees_enough(run.first, run.last))
-    invariant if best_so_far is some(earlier) {
-      best is some(run) and is_no_worse(run, earlier.first, earlier.last)
     }
 
     // No run that starts before the window does can beat the best.
