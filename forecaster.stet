@@ -6,7 +6,6 @@
 
 pub module
 
-import hint
 import ./grid/grid { Grid }
 import ./grid/tally { Tally }
 import ./runs
@@ -57,12 +56,16 @@ pub inline fn Builder.add(edit self, chunk: Chunk) fails Invalid {
   }
 
   // Only a valid span has a counter, so the usual chunk needs no other check.
-  if @points.has_counter(chunk.first, chunk.last) and u32.of(chunk.size) is some(size) {
-    @total_bytes = total_with(@total_bytes, size)
-    return @points.count(chunk.first, chunk.last, size)
+  increment = @points.increment_for(chunk.first, chunk.last, chunk.size) catch _ {
+    return @check_and_add(chunk)
   }
 
-  hint.cold_path()
+  @total_bytes = total_with(@total_bytes, chunk.size)
+  @points.count(increment)
+}
+
+// This is simd only to keep it from being inlined.
+simd fn Builder.check_and_add(edit self, chunk: Chunk) fails Invalid {
   check_run(Run { first: chunk.first, last: chunk.last }, @points.side)
   if chunk.size < 0 { fail :negative_size(chunk.size) }
 

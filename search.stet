@@ -98,6 +98,7 @@ fn improve(
   var best = best_so_far, first: Int = start, lookahead = 0
   var length = if best is some(run) { run.last - run.first } else { end - start }
   while first < end and length > 0 {
+    decreases (end - first, lookahead)
     invariant first >= start and lookahead >= 0
     invariant if best is some(run) {
       run.first < first and length == run.last - run.first and length >= 0

@@ -5,7 +5,6 @@
 // lookup starts from that sample, and its row picks out the weights to add or take away, from half
 // a block.
 
-import hint
 import masks
 
 pub const digit_bits = 4
@@ -94,7 +93,6 @@ inline fn Level.add_weights(edit self, entries: [Entry]) {
 }
 
 fn Level.add_highs(edit self, entries: [Entry]) {
-  hint.no_inline()
   @highs.grow_to(@lows.size + 1, [0; half_block])
   for k, entry in entries { @highs[@lows.size][k] = u32(entry.weight >> 32) }
 }

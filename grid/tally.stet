@@ -3,9 +3,8 @@
 // Points go into lists at first. Once there are enough of them to pay for it, they go into a table
 // with a 32-bit counter for every cell, and the lists get only what doesn't fit in a counter.
 
-import hint
-import ./point_lists { PointLists }
 import ./level { Entry }
+import ./point_lists { PointLists }
 
 // A large table doesn't fit in the processor's cache, so a point waits in a queue while its counter
 // is fetched. A slot that isn't in use yet adds 0 to the first counter.
@@ -34,18 +33,33 @@ pub fn Tally.new(side: Size) -> Tally { Tally { side, lists: PointLists.new(side
 pub fn Tally.add(edit self, x: Size, y: Size, weight: Int) {
   require x <= y < @side, weight >= 0
 
-  if @has_counter(x, y) and u32.of(weight) is some(small) { return @count(x, y, small) }
+  increment = @increment_for(x, y, weight) catch _ { return @add_to_lists(x, y, weight) }
+  @count(increment)
+}
 
+fn Tally.add_to_lists(edit self, x: Size, y: Size, weight: Int) {
   @lists.add(x, y, weight)
   @listed_count += 1
   if @counters.is_empty() and @is_table_worthwhile() { @make_table() }
 }
 
-pub inline fn Tally.has_counter(self, x: Int, y: Int) -> Bool { 0 <= x <= y < @row_starts.size }
+// What a point adds to the table.
+pub type Increment { cell: Int, weight: u32 }
 
-// This is the usual case of add, for a caller that has already asked has_counter.
-pub inline fn Tally.count(edit self, x: Size, y: Size, weight: u32) {
-  cell = @row_starts[y] + x
+// No counter can take the weight. The compiler takes a failure to be rare, and keeps its path out
+// of the caller's loop, so adding is about a fifth faster with this than with an optional.
+pub type NoCounter {}
+
+// With count, this is the usual case of add, for a caller that has checks of its own to make.
+pub inline fn Tally.increment_for(self, x: Int, y: Int, weight: Int) -> Increment fails NoCounter {
+  if not (0 <= x <= y < @row_starts.size) { fail NoCounter {} }
+
+  small = u32.of(weight) else fail NoCounter {}
+  Increment { cell: @row_starts[y] + x, weight: small }
+}
+
+pub inline fn Tally.count(edit self, increment: Increment) {
+  Increment { cell, weight } = increment
   @counters.prefetch(cell)
 
   slot = @oldest
@@ -54,16 +68,18 @@ pub inline fn Tally.count(edit self, x: Size, y: Size, weight: u32) {
 }
 
 inline fn Tally.raise(edit self, cell: Int, weight: u32) {
-  if @counters[cell].checked_add(weight) is some(sum) {
-    @counters[cell] = sum
-  } else {
-    hint.cold_path()
-    spill(edit @lists, @row_starts, cell, replace(edit @counters[cell], weight))
+  @counters[cell] = raised(@counters[cell], weight) catch _ {
+    spill(edit @lists, @row_starts, cell, @counters[cell])
+    weight
   }
 }
 
-fn spill(edit lists: PointLists, row_starts: [Size], cell: Int, weight: u32) {
-  hint.no_inline()
+inline fn raised(counter: u32, weight: u32) -> u32 fails NoCounter {
+  counter.checked_add(weight) else fail NoCounter {}
+}
+
+// This is simd only to keep it from being inlined.
+simd fn spill(edit lists: PointLists, row_starts: [Size], cell: Int, weight: u32) {
   y = row_starts.partition_point(start => start <= cell) - 1
   lists.add(cell - row_starts[y], y, weight)
 }
@@ -116,7 +132,7 @@ simd fn count_used(counters: [u32]) -> Int { counters.count(weight => weight != 
 // The cells that have any weight. A cell's weight may be spread over several entries.
 pub type Cells {
   pub readonly entry_count: Size,
-  max_weight: Int,
+  max_weight: Int where it > 0,
   columns: List<List<Entry>>,
   row_starts: List<Size>,
   counters: List<u32>,
@@ -156,14 +172,15 @@ pub fn Cells.take_rows(edit self, end: Size, edit rows: Rows) {
     total += weight
 
     edit column = @columns[x]
-    while edit column.last() is some(cell) and cell.value < end {
-      piece = min(cell.weight, @max_weight)
-      rows.make_room(count + 1)
-      rows.entries[count] = Entry { value: cell.value, weight: piece }
-      count += 1
-      total += piece
-      cell.weight -= piece
-      if cell.weight == 0 { column.pop() }
+    while column.last() is some(cell) and cell.value < end {
+      for done in 0..cell.weight by @max_weight {
+        rows.make_room(count + 1)
+        rows.entries[count] = Entry { ..cell, weight: min(cell.weight - done, @max_weight) }
+        count += 1
+      }
+
+      total += cell.weight
+      column.pop()
     }
 
     rows.columns[x] = ColumnEnd { end: count, weight: total }

@@ -6,7 +6,6 @@
 // range of one level becomes 16 ranges of the next, and a query follows the one that matches its
 // limit's digit.
 
-import hint
 import ./level { Digit, Entry, Level, Shift, block_size, digit_bits, digit_of, half_block, radix }
 
 // places[b][d] is where the next level has the first entry with digit d from block b's middle on.
@@ -75,7 +74,6 @@ pub inline fn Wavelet.weight_up_to(self, start: Size, end: Size, limit: Size) ->
 }
 
 simd fn Wavelet.descend(self, start: Size, end: Size, limit: Size) -> Int {
-  hint.no_inline()
   var from = start, to = end, total = 0
   for upper in @upper {
     if from == to { return total }
