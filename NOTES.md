@@ -4,6 +4,7 @@
 - **How are backups named?** SPEC.md speaks of both nights and backups. Here they're the backups that exist now, numbered from 0, oldest first, with no gaps. So a missed night has no number, a run's length is its count of backups, and after a real deletion the caller renumbers and builds a new forecaster.
 - **What's suggested when nothing is wanted?** For zero bytes or fewer, the answer is that no deletion is needed. Suggesting the oldest single backup would fit SPEC.md too, but would lose a backup for nothing.
 - **Can a proposed deletion be several runs?** Taken as yes, since adding up the prices of runs that touch or overlap gives the wrong answer.
+- **Does the wavelet have to be binary?** Taken as no. SPEC.md asks for bit rows with sampled sums. The levels here have those, but each divides 16 ways, and the root above them is wider still and has only samples. That makes a price over ten times faster.
 
 ## Rules that must always hold
 1. A chunk counts as freed only when every backup that holds it is gone, and then it counts once.

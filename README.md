@@ -43,18 +43,33 @@ demo/main.stet is a longer example: `stet build demo/main.stet -o tmp/demo && tm
 A call fails with `Invalid` for a backup that doesn't exist, a `first` that's after its `last`, a negative size, or chunks that total more than 2^63 - 1 bytes.
 
 ## How it works
-A chunk is the point (first, last) on a grid, and chunks with the same span share one point. A weighted wavelet matrix totals any rectangle of that grid. It has a row of bits for each bit of a backup's number, each with sampled sums of sizes. The sums between samples are packed into as few bits as they need, so nothing is rounded and no chunk is visited. That code is in grid/.
+A chunk is the point (first, last) on a grid, and chunks with the same span share one point. A weighted wavelet tree totals any rectangle of that grid, and nothing is rounded. That code is in grid/.
+- Its root divides the points into bands by their last backup, and has a sampled sum and position for each band and first backup.
+- Each level below divides them 16 ways. It has 16 rows of bits, each with a sum that's sampled every 32 points. A lookup reads one sample, and at most 16 sizes beside it.
+- The fuller the grid, the more bands it gets. A busy account needs one level below the root, and a sparse history of a million backups needs four or five.
 
-With n backups, a price takes O(log n) time and a suggestion O(n log n), however many chunks there are. Memory grows with the number of different spans, plus 8 bytes for each backup, or about 40 while building.
+With n backups, a price takes O(log n) time and a suggestion O(n log n) at worst, however many chunks there are. A forecaster's memory grows with the number of different spans, plus 16 bytes for each backup, or about 60 while building. A builder also makes a table of 2n² bytes to count in, once it has seen n²/256 chunks. With over 6,000 backups, it waits until its lists of spans take about that much anyway.
 
-These were measured on one core of a virtual Xeon, with chunks of up to 1 MiB. The building time includes making the chunks up.
+## Speed
+These were measured on one core of a shared virtual Xeon, where times vary by a fifth from run to run.
+
+bench/nightly.stet is a service's nightly pass. It builds one account of 3,650 backups and 100 million chunks, and 200 of 365 backups and 350,000 chunks, and asks them 3.7 million questions. The package's calls take about 1.15 s in all, and the peak memory is 47 MB.
+
+| Account | `add` | `build` | Forecaster | `freed_by` | `bytes_in` | `freed_by_all`, 50 runs | `suggest` |
+|-|-:|-:|-:|-:|-:|-:|-:|
+| Large | 5 ns | 45 ms | 31 MB | 80 ns | 200 ns | 1.6 µs | 17 µs |
+| Ordinary | 4 ns | 0.35 ms | 0.36 MB | 17 ns | 45 ns | 0.9 µs | 3 µs |
+
+To repeat it: `stet build bench/nightly.stet -o tmp/nightly && tmp/nightly`. Making up the input takes another 4 s.
+
+In bench/main.stet the spans are spread over the whole grid, which is harder. Its chunks have up to 1 MiB, and the building time includes making them up.
 
 | Backups | Chunks | Building | Peak memory | Forecaster | `freed_by` | `suggest` |
 |-:|-:|-:|-:|-:|-:|-:|
-| 365 | 10 million | 0.16 s | 13 MB | 1.5 MB | 0.1 µs | 30 µs |
-| 3,650 | 100 million | 3.3 s | 360 MB | 161 MB | 1.2 µs | 2 ms |
-| 3,650 | 2 billion | 47 s | 410 MB | 193 MB | 1.2 µs | 2 ms |
-| 1 million | 20 million | 8 s | 1.4 GB | 803 MB | 4 µs | 0.9 s |
+| 365 | 10 million | 0.15 s | 5 MB | 0.7 MB | 0.02 µs | 9 µs |
+| 3,650 | 100 million | 2 s | 73 MB | 69 MB | 0.1 µs | 0.14 ms |
+| 3,650 | 2 billion | 35 s | 79 MB | 74 MB | 0.1 µs | 0.15 ms |
+| 1 million | 20 million | 5 s | 1.5 GB | 1.2 GB | 0.7 µs | 0.12 s |
 
 To repeat a row: `stet build bench/main.stet -o tmp/bench && tmp/bench 365 10000000`.
 
@@ -62,12 +77,12 @@ To repeat a row: `stet build bench/main.stet -o tmp/bench && tmp/bench 365 10000
 These hold for every call that returns.
 - A suggested run never includes a protected backup.
 - A suggested run is made of backups that exist, and `freed_by` prices it at the wanted amount or more.
-- Provided that adding older backups to a run never lowers its price: if something is wanted and any unprotected run is priced high enough, a run is suggested, and no such run is shorter, or as short and older.
+- Provided that adding older or newer backups to a run never lowers its price: if something is wanted and any unprotected run is priced high enough, a run is suggested, and no such run is shorter, or as short and older.
 - The answer is `:not_needed` exactly when the wanted amount is 0 or less.
 - Joining the runs of a deletion keeps exactly the same backups, and leaves no two runs that touch or overlap.
 - `add`, `freed_by`, `freed_by_all`, `bytes_in` and `suggest` fail for exactly the invalid input listed above, and a refused chunk leaves its builder as it was.
 
 ## What's only tested
-That prices and totals are exact is only tested, and so is the proviso above, which follows from it. The tests compare each layer of grid/ with plain sums, and the whole package with a model that looks at every chunk and tries every run (tests/model.tests). test/ten_years.stet checks all 6.7 million runs of 3,650 backups.
+That prices and totals are exact is only tested, and so is the proviso above, which follows from it. The tests compare each layer of grid/ with plain sums, and the whole package with a model that looks at every chunk and tries every run (tests/model.tests). test/ten_years.stet checks all 6.7 million runs of 3,650 backups, and test/many_chunks.stet checks crowded and sparse histories of up to 4 million chunks.
 
 Indexes and arithmetic are checked at run time wherever the compiler hasn't proved them safe.
