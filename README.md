@@ -53,7 +53,7 @@ With n backups, a price takes O(log n) time and a suggestion O(n log n) at worst
 ## Speed
 These were measured on one core of a shared virtual Xeon, where times vary by a fifth from run to run.
 
-bench/nightly.stet is a service's nightly pass. It builds one account of 3,650 backups and 100 million chunks, and 200 of 365 backups and 350,000 chunks, and asks them 3.7 million questions. The package's calls take about 1.15 s in all, and the peak memory is 47 MB.
+bench/nightly.stet is a service's nightly pass. It builds one account of 3,650 backups and 100 million chunks, and 200 of 365 backups and 350,000 chunks, and asks them 3.7 million questions. The package's calls take about 1.15 s in all, and the peak memory is under 50 MB.
 
 | Account | `add` | `build` | Forecaster | `freed_by` | `bytes_in` | `freed_by_all`, 50 runs | `suggest` |
 |-|-:|-:|-:|-:|-:|-:|-:|
