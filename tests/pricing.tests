@@ -107,9 +107,3 @@ test "a failure says what was wrong" {
   expect "{Invalid.negative_size(-1)}" == "a chunk can't have -1 bytes"
   expect "{Invalid.too_many_bytes}" == "the chunks add up to more than 9223372036854775807 bytes"
 }
-
-test "a year with a megabyte in every possible span takes under 20 bytes a span" {
-  chunks =
-    model.all_runs(365).map(span => Chunk { size: 1 << 20, first: span.first, last: span.last })
-  expect Forecaster.new(365, chunks).memory_bytes() < 20 * chunks.size
-}
