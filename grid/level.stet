@@ -6,6 +6,7 @@
 // a block.
 
 import masks
+import ./weights { Entry }
 
 pub const digit_bits = 4
 pub const radix = 1 << digit_bits
@@ -14,8 +15,6 @@ pub type Shift = Int where 0 <= it < 64
 
 pub const block_size = 32
 pub const half_block = block_size / 2
-
-pub data Entry { value: Size, weight: Int }
 
 pub inline fn digit_of(value: Size, shift: Shift) -> Digit { Int((u64(value) >> shift) % radix) }
 

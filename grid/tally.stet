@@ -3,8 +3,8 @@
 // Points go into lists at first. Once there are enough of them to pay for it, they go into a table
 // with a 32-bit counter for every cell, and the lists get only what doesn't fit in a counter.
 
-import ./level { Entry }
 import ./point_lists { PointLists }
+import ./weights { Entry }
 
 // A large table doesn't fit in the processor's cache, so a point waits in a queue while its counter
 // is fetched. A slot that isn't in use yet adds 0 to the first counter.

@@ -1,0 +1,35 @@
+// Weighted points and entries, and the plain sums that the claims in this folder are stated in.
+
+pub type Weight = Int where it >= 0
+
+pub const max_total = Int.max_value()
+
+// A weight in column x and row y. Only proofs keep these.
+pub spec data Point { x: Int, y: Int, weight: Weight }
+
+// A weight whose column is known from where it's kept. Its value is its row.
+pub data Entry { value: Size, weight: Weight }
+
+pub spec fn total_weight(entries: [Entry]) -> Int {
+  claim result >= 0
+
+  entries.sum(entry => entry.weight)
+}
+
+pub spec fn weight_at(entries: [Entry], value: Int) -> Int {
+  claim 0 <= result <= total_weight(entries)
+
+  entries.sum(entry => if entry.value == value { entry.weight } else { 0 })
+}
+
+pub spec fn grid_weight(points: [Point]) -> Int {
+  claim result >= 0
+
+  points.sum(point => point.weight)
+}
+
+pub spec fn cell_weight(points: [Point], x: Int, y: Int) -> Int {
+  claim 0 <= result <= grid_weight(points)
+
+  points.sum(point => if point.x == x and point.y == y { point.weight } else { 0 })
+}
