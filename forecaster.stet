@@ -8,6 +8,7 @@ pub module
 
 import ./grid/grid { Grid }
 import ./grid/tally { Tally }
+import ./grid/weights { grid_weight }
 import ./runs
 import ./search
 
@@ -37,6 +38,7 @@ Invalid is Shown {
 
 // Takes chunks one at a time, in any order, so that they needn't all fit in memory.
 pub type Builder { total_bytes: Int, points: Tally }
+  claim @total_bytes == grid_weight(@points.added)
 
 pub fn Builder.new(backup_count: Size) -> Builder {
   Builder { total_bytes: 0, points: Tally.new(backup_count) }

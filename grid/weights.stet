@@ -33,3 +33,8 @@ pub spec fn cell_weight(points: [Point], x: Int, y: Int) -> Int {
 
   points.sum(point => if point.x == x and point.y == y { point.weight } else { 0 })
 }
+
+// No point's column is after its row, and their total fits in an Int.
+pub spec fn are_in_grid(points: [Point], side: Int) -> Bool {
+  grid_weight(points) <= max_total and every point in points { 0 <= point.x <= point.y < side }
+}
