@@ -3,7 +3,7 @@
 
 must only panic explicitly
 
-import ./weights { Entry, Weight, max_total, weight_at }
+import ./weights { Entry, Weight, has_rows_in, max_total, weight_at }
 
 pub type PointLists {
   columns: List<Column>,
@@ -45,10 +45,6 @@ spec fn unfiled_weight(unfiled: [(Size, Entry)], x: Int, y: Int) -> Int {
   claim result >= 0
 
   unfiled.sum(point => if point.0 == x and point.1.value == y { point.1.weight } else { 0 })
-}
-
-pub spec fn has_rows_in(entries: [Entry], start: Int, end: Int) -> Bool {
-  every entry in entries { start <= entry.value < end }
 }
 
 pub spec fn is_highest_first(entries: [Entry]) -> Bool {

@@ -3,10 +3,15 @@
 // Points go into lists at first. Once there are enough of them to pay for it, they go into a table
 // with a 32-bit counter for every cell, and the lists get only what doesn't fit in a counter.
 
-part proofs/tally
+must only panic explicitly
 
-import ./point_lists { PointLists }
-import ./weights { Entry, Point, Weight, are_in_grid, cell_weight, grid_weight, max_total }
+part cells, proofs/tally
+
+import ./point_lists { PointLists, is_highest_first }
+import ./weights {
+  Entry, Point, Weight, are_in_grid, cell_weight, corner_weight, grid_weight, has_rows_in,
+  max_total, row_weight, total_weight, weight_at, weight_up_to,
+}
 
 // A large table doesn't fit in the processor's cache, so a point waits in a queue while its counter
 // is fetched. A slot that isn't in use yet adds 0 to the first counter.
@@ -57,7 +62,7 @@ spec fn is_table(row_starts: [Size], counter_count: Int, side: Int) -> Bool {
   (if row_starts.is_empty() {
     counter_count == 0
   } else {
-    row_starts.size == side and row_starts[0] == 0
+    row_starts.size == side and side <= max_table_side and row_starts[0] == 0
   })
     and (every y, start in row_starts {
       start + y < counter_count and start + y + 1 == (row_starts.get(y + 1) else counter_count)
@@ -255,6 +260,8 @@ fn cells_in_rows(row_count: Size) -> Size {
 }
 
 pub fn Tally.finish(take self) -> Cells {
+  claim result.points == @added and result.side() == @side and result.rows_taken == 0
+
   if not @counters.is_empty() {
     for slot in 0..queue_size {
       invariant @lists.side() == @side and @counters.size == old @counters.size
@@ -272,108 +279,5 @@ pub fn Tally.finish(take self) -> Cells {
     }
   }
 
-  columns = @lists.into_columns()
-  whole_count = count_used(@counters) + columns.sum(column => column.size)
-  extra_pieces = columns.sum(column => column.sum(entry => (entry.weight - 1) / max_piece))
-
-  // The wavelet is smaller and faster if every weight fits in 32 bits, so heavy cells are cut into
-  // pieces unless there would be too many.
-  is_cut = extra_pieces <= whole_count / 4
-  Cells {
-    entry_count: whole_count + if is_cut { extra_pieces } else { 0 },
-    max_weight: if is_cut { max_piece } else { Int.max_value() },
-    columns,
-    row_starts: @row_starts,
-    counters: @counters,
-  }
-}
-
-const max_piece = (1 << 32) - 1
-
-simd fn count_used(counters: [u32]) -> Int { counters.count(weight => weight != 0) }
-
-// The cells that have any weight. A cell's weight may be spread over several entries.
-pub type Cells {
-  pub readonly entry_count: Size,
-  max_weight: Int where it > 0,
-  columns: List<List<Entry>>,
-  row_starts: List<Size>,
-  counters: List<u32>,
-  rows_taken: Size = 0,
-}
-
-// Some rows' entries, from the last column to the first, with each one's row as its value.
-pub data Rows { entries: List<Entry> = [], columns: List<ColumnEnd> = [] }
-
-// The entries of a column and those after it are entries[..end], and have this weight.
-pub data ColumnEnd { end: Size, weight: Int }
-
-const counters_per_cache_line = 16
-
-// Moves the remaining cells of the rows before `end` into `rows`, in place of what it held.
-pub fn Cells.take_rows(edit self, end: Size, edit rows: Rows) {
-  starts = @row_starts.slice(@rows_taken, end) else []
-  rows.columns.grow_to(end, ColumnEnd { end: 0, weight: 0 })
-
-  var count: Size = 0, total = 0
-  for x in reverse 0..end {
-    // The processor doesn't fetch ahead by itself in this many rows at once.
-    if x % counters_per_cache_line == 0 {
-      for start in starts { @counters.prefetch(start + x - 3 * counters_per_cache_line) }
-    }
-
-    // Nearer the diagonal, a column has cells in only the later rows.
-    own_starts = starts.last_items(end - x)
-    rows.make_room(count + own_starts.size)
-    (used, weight) = copy_used(
-      @counters[min(x, @counters.size)..],
-      own_starts,
-      end - own_starts.size,
-      edit rows.entries[count..],
-    )
-    count += used
-    total += weight
-
-    edit column = @columns[x]
-    while column.last() is some(cell) and cell.value < end {
-      for done in 0..cell.weight by @max_weight {
-        rows.make_room(count + 1)
-        rows.entries[count] = Entry { ..cell, weight: min(cell.weight - done, @max_weight) }
-        count += 1
-      }
-
-      total += cell.weight
-      column.pop()
-    }
-
-    rows.columns[x] = ColumnEnd { end: count, weight: total }
-  }
-
-  rows.entries.truncate(count)
-  @rows_taken = end
-}
-
-inline fn Rows.make_room(edit self, size: Int) {
-  if @entries.size < size { @entries.grow_to(size + 256, Entry { value: 0, weight: 0 }) }
-}
-
-// Makes an entry of the counter at each start that isn't 0, and returns their number and weight.
-// Which ones those are is too random to predict, so it writes them all, and keeps only some.
-inline fn copy_used(
-  counters: [u32],
-  starts: [Size],
-  first_row: Size,
-  edit entries: [Entry],
-) -> (Size, Int) {
-  require starts.size <= entries.size, first_row + starts.size <= 1 << 56
-
-  var used: Size = 0, total = 0
-  for k, start in starts {
-    weight = counters[start]
-    entries[used] = Entry { value: first_row + k, weight }
-    used += Int(weight != 0)
-    total += weight
-  }
-
-  (used, total)
+  Cells.new(@lists.into_columns(), @row_starts, @counters, @added)
 }

@@ -22,6 +22,12 @@ pub spec fn weight_at(entries: [Entry], value: Int) -> Int {
   entries.sum(entry => if entry.value == value { entry.weight } else { 0 })
 }
 
+pub spec fn weight_up_to(entries: [Entry], limit: Int) -> Int {
+  claim 0 <= result <= total_weight(entries)
+
+  entries.sum(entry => if entry.value <= limit { entry.weight } else { 0 })
+}
+
 pub spec fn grid_weight(points: [Point]) -> Int {
   claim result >= 0
 
@@ -34,7 +40,25 @@ pub spec fn cell_weight(points: [Point], x: Int, y: Int) -> Int {
   points.sum(point => if point.x == x and point.y == y { point.weight } else { 0 })
 }
 
+// The weight of row y, in column x and those after it.
+pub spec fn row_weight(points: [Point], x: Int, y: Int) -> Int {
+  claim cell_weight(points, x, y) <= result
+
+  points.sum(point => if point.x >= x and point.y == y { point.weight } else { 0 })
+}
+
+// The weight of column x and those after it, in the rows up to and including y.
+pub spec fn corner_weight(points: [Point], x: Int, y: Int) -> Int {
+  claim 0 <= result <= grid_weight(points)
+
+  points.sum(point => if point.x >= x and point.y <= y { point.weight } else { 0 })
+}
+
 // No point's column is after its row, and their total fits in an Int.
 pub spec fn are_in_grid(points: [Point], side: Int) -> Bool {
   grid_weight(points) <= max_total and every point in points { 0 <= point.x <= point.y < side }
+}
+
+pub spec fn has_rows_in(entries: [Entry], start: Int, end: Int) -> Bool {
+  every entry in entries { start <= entry.value < end }
 }
