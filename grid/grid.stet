@@ -7,7 +7,7 @@
 // no bits. It has as many bands as it can without having more samples than there are cells, so the
 // fuller the grid, the fewer levels there are below it.
 
-import ./level { Shift, digit_bits }
+import ./sections { Shift, digit_bits }
 import ./tally { Rows, Tally }
 import ./wavelet { Wavelet }
 
@@ -37,8 +37,8 @@ fn Grid.unfinished(take points: Tally) -> Grid {
   while sample_count(side, 1 << band_bits) > max(entry_count, side) { band_bits += digit_bits }
 
   band_height = 1 << band_bits
-  sections = Wavelet.new(band_bits / digit_bits, entry_count, side.ceil_div(band_height))
-  var grid = Grid { band_bits, bands: [], samples: [], cells: sections }
+  empty = Wavelet.new(band_bits / digit_bits, entry_count, side.ceil_div(band_height))
+  var grid = Grid { band_bits, bands: [], samples: [], cells: empty }
   grid.samples.reserve_exact(Int(sample_count(side, band_height)))
 
   var rows = Rows {}, earlier_weights = List.filled(side, 0)

@@ -6,7 +6,8 @@
 // range of one level becomes 16 ranges of the next, and a query follows the one that matches its
 // limit's digit.
 
-import ./level { Digit, Level, Shift, block_size, digit_bits, digit_of, half_block, radix }
+import ./level { Level }
+import ./sections { Digit, Shift, block_size, digit_bits, digit_of, half_block, radix }
 import ./weights { Entry }
 
 // places[b][d] is where the next level has the first entry with digit d from block b's middle on.
