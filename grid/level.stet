@@ -5,84 +5,212 @@
 // lookup starts from that sample, and its row picks out the weights to add or take away, from half
 // a block.
 
+must only panic explicitly
+
+part proofs/level
+
 import masks
-import ./sections { Digit, Shift, block_size, digit_of, half_block, padding, radix }
-import ./weights { Entry }
-import ./words { DigitOrPadding, WeightWords }
+import ./sections {
+  Digit, Section, Shift, block_size, digit_of, half_block, is_layout, padding, radix, with_section,
+}
+import ./weights { Entry, max_total, total_weight }
+import ./words { DigitOrPadding, WeightWords, sum_by_bits, sum_by_digit }
 
 // A block's part of one row. Its bits and its sample lie side by side, to cost one cache miss.
 type RowPart { sum_to_middle: Int, bits: u32 }
 
 type Digits = [DigitOrPadding; block_size]
 
+// The weight of each digit so far, and of the padding.
+type Totals = [Int; padding + 1]
+
 pub type Level {
+  // This says which of a value's digits the level has.
+  pub readonly shift: Shift,
   rows: List<[RowPart; radix]> = [],
   weights: WeightWords,
 
   // These are a sixth of the size of the rows, and stand in for them until the level is finished.
   digits: List<Digits> = [],
-}
 
-pub fn Level.new(block_capacity: Size) -> Level {
-  var level = Level { weights: WeightWords.new(block_capacity) }
+  pub readonly layout: ProofOnly<List<Section>> = proof_only([]),
+}
+  claim is_layout(@layout) and @weights.lows.size == 2 * @layout.size
+  claim @digits.size <= @layout.size and @rows.size <= @layout.size
+  claim has_weights(@weights, @layout) and has_digits(@digits, @layout, @shift)
+  claim every block, parts in @rows {
+    are_rows_of(parts, @layout[block], block * block_size, @shift)
+  }
+
+pub spec fn Level.is_open(self) -> Bool { @digits.size == @layout.size and @rows.is_empty() }
+
+pub spec fn Level.is_finished(self) -> Bool { @rows.size == @layout.size }
+
+pub fn Level.new(shift: Shift, block_capacity: Size) -> Level {
+  claim result.shift == shift and result.layout.is_empty() and result.is_open()
+
+  var level = Level { shift, weights: WeightWords.new(block_capacity) }
   level.digits.reserve_exact(block_capacity)
   level
 }
 
 // Returns the position at which the next section will start.
-pub fn Level.end(self) -> Size { @weights.lows.size * half_block }
+pub fn Level.end(self) -> Size {
+  claim result == @layout.size * block_size
 
-// Appends the entries as a section, whose sums start again from 0. No weight may be negative, and
-// their total has to fit in an Int.
-pub simd fn Level.add_section(edit self, entries: [Entry], shift: Shift) {
+  @weights.lows.size * half_block
+}
+
+// Appends the entries as a section, whose sums start again from 0.
+pub simd fn Level.add_section(edit self, entries: [Entry]) {
+  proved require @is_open(), total_weight(entries) <= max_total
+
+  claim @layout == with_section(old @layout, entries) and @shift == old @shift and @is_open()
+
+  spec section = Section { start: @layout.size * block_size, entries }
+  spec layout = with_section(@layout, entries)
+  proof sections.stays_a_layout(@layout, entries)
+
   var at: Size = 0
   while at + block_size <= entries.size {
-    @add_block(entries[at..at + block_size], shift)
+    invariant at <= entries.size and @digits.size * block_size == section.start + at
+    invariant @weights.lows.size == 2 * @digits.size
+    invariant has_weights(@weights, layout) and has_digits(@digits, layout, @shift)
+
+    block = entries[at..at + block_size]
+    digits = digits_of(block, @shift)
+    prove layout[@digits.size] == section
+    prove are_digits_of(digits, section, @digits.size * block_size, @shift)
+    @digits.push(digits)
+    add_weights(edit @weights, block, proof_only(layout))
     at += block_size
   }
 
   var padded = [Entry { value: 0, weight: 0 }; block_size]
-  for k, entry in entries[at..] { padded[k] = entry }
-  @add_block(padded, shift)
-  @digits[@digits.size - 1][entries.size - at..].fill(padding)
-}
-
-inline fn Level.add_block(edit self, entries: [Entry], shift: Shift) {
-  require entries.size == block_size
-
-  var digits: Digits = [0; block_size]
-  for k in 0..block_size { digits[k] = u8(digit_of(entries[k].value, shift)) }
-
-  @digits.push(digits)
-  @weights.add_half(entries[..half_block])
-  @weights.add_half(entries[half_block..])
-}
-
-// Makes the rows. Call it once, after the last section is added and before any lookup.
-pub simd fn Level.finish(edit self) {
-  @rows.reserve_exact(@digits.size)
-
-  var totals = [0; padding + 1]
-  for block, digits in @digits.take() {
-    @weights.add_to_totals(2 * block, digits[..half_block], edit totals)
-
-    var parts = [RowPart { sum_to_middle: 0, bits: 0 }; radix], sum = 0
-    for digit in 0..radix {
-      sum += totals[digit]
-      bits = masks.bitmask_x32(k => i8(digits[k]) < i8(digit + 1))
-      parts[digit] = RowPart { sum_to_middle: sum, bits }
+  for k, entry in entries[at..] {
+    invariant every slot in 0..block_size {
+      if slot < k { padded[slot] == entries[at + slot] } else { padded[slot].weight == 0 }
     }
 
+    padded[k] = entry
+  }
+
+  var last_digits = digits_of(padded, @shift)
+  last_digits[entries.size - at..].fill(padding)
+  prove layout[@digits.size] == section
+  prove are_digits_of(last_digits, section, @digits.size * block_size, @shift)
+  @digits.push(last_digits)
+  add_weights(edit @weights, padded, proof_only(layout))
+  @layout = proof_only(layout)
+}
+
+inline fn digits_of(block: [Entry], shift: Shift) -> Digits {
+  require block.size == block_size
+
+  claim every k in 0..block_size { result[k] == digit_of(block[k].value, shift) }
+
+  var digits: Digits = [0; block_size]
+  for k in 0..block_size { digits[k] = u8(digit_of(block[k].value, shift)) }
+  digits
+}
+
+// Appends the weights of the layout's next block.
+inline fn add_weights(edit stored: WeightWords, block: [Entry], layout: ProofOnly<[Section]>) {
+  spec next = old stored.lows.size / 2
+  require block.size == block_size
+  proved require stored.lows.size % 2 == 0, next < layout.size, has_weights(stored, layout)
+  proved require every k in 0..block_size {
+    block[k].weight == layout[next].weight_at(next * block_size + k)
+  }
+
+  claim stored.lows.size == 2 * next + 2 and has_weights(stored, layout)
+
+  stored.add_half(block[..half_block])
+  prove are_weights_of(stored.half(2 * next), layout[next], 2 * next * half_block)
+  stored.add_half(block[half_block..])
+  prove are_weights_of(stored.half(2 * next + 1), layout[next], (2 * next + 1) * half_block)
+}
+
+// Makes the rows.
+pub simd fn Level.finish(edit self) {
+  proved require @is_open()
+
+  claim @layout == old @layout and @shift == old @shift and @is_finished()
+
+  @rows.reserve_exact(@digits.size)
+
+  var totals: Totals = [0; padding + 1]
+  proof if @layout.size > 0 { sections.section_of_block(@layout, 0) }
+  for block, digits in @digits.take() {
+    invariant @rows.size == block
+    invariant every done, parts in @rows {
+      are_rows_of(parts, @layout[done], done * block_size, @shift)
+    }
+
+    invariant block == @layout.size
+      or are_totals_of(totals, @layout[block], block * block_size, @shift)
+
+    spec (section, start, middle) = (@layout[block], block * block_size, middle_of(block))
+    proof sections.section_of_block(@layout, block)
+    proof halves_of_block(digits, section, start, @shift)
+
+    proof totals_advance(@weights.half(2 * block), digits[..half_block], section, start, @shift)
+    @weights.add_to_totals(2 * block, digits[..half_block], edit totals)
+
+    proof totals_make_samples(totals, section, middle, @shift)
+    parts = row_parts(totals, digits)
+    proof parts_make_rows(parts, digits, section, start, @shift)
     @rows.push(parts)
+
+    proof totals_advance(
+      @weights.half(2 * block + 1),
+      digits[half_block..],
+      section,
+      middle,
+      @shift,
+    )
     @weights.add_to_totals(2 * block + 1, digits[half_block..], edit totals)
+    prove are_totals_of(totals, section, start + block_size, @shift)
     if digits[block_size - 1] == padding { totals.fill(0) }
   }
 }
 
+// Makes a block's part of each row, from the totals at its middle.
+inline fn row_parts(totals: Totals, digits: Digits) -> [RowPart; radix] {
+  proved require every digit in 0..radix { 0 <= totals[..digit + 1].sum() <= max_total }
+
+  claim every digit in 0..radix {
+    result[digit].sum_to_middle == totals[..digit + 1].sum()
+      and marks(result[digit].bits, digits, digit)
+  }
+
+  var parts = [RowPart { sum_to_middle: 0, bits: 0 }; radix], sum = 0
+  for digit in 0..radix {
+    invariant sum == totals[..digit].sum()
+    invariant every done in 0..digit {
+      parts[done].sum_to_middle == totals[..done + 1].sum()
+        and marks(parts[done].bits, digits, done)
+    }
+
+    prove sum + totals[digit] == totals[..digit + 1].sum()
+    sum += totals[digit]
+    bits = masks.bitmask_x32(k => i8(digits[k]) < i8(digit + 1))
+    prove marks(bits, digits, digit)
+    parts[digit] = RowPart { sum_to_middle: sum, bits }
+  }
+
+  parts
+}
+
 // Totals the entries that are before the position in its section, and have at most this digit.
 pub inline fn Level.weight_before(self, position: Size, digit: Digit) -> Int {
+  proved require @is_finished(), position / block_size < @layout.size
+
+  claim result == @layout[position / block_size].sum_to(position, @shift, digit)
+
   part = @rows[position / block_size][digit]
   chosen = (u64(part.bits) & toward_middle(position)) >> (position & half_block)
+  proof sum_from_middle(self, position, digit, chosen)
   between = @weights.sum_chosen(position / half_block, chosen)
   part.sum_to_middle + side_of_middle(position) * between
 }
@@ -90,10 +218,21 @@ pub inline fn Level.weight_before(self, position: Size, digit: Digit) -> Int {
 // Counts the entries with exactly this digit from the middle of the position's block up to the
 // position. The count is negative in a block's first half.
 pub inline fn Level.count_from_middle(self, position: Size, digit: Digit) -> Int {
+  spec section = @layout[position / block_size]
+  proved require @is_finished(), position / block_size < @layout.size
+
+  claim result
+    == section.count_to(position, @shift, digit)
+      - section.count_to(middle_of(position / block_size), @shift, digit)
+
   parts = @rows[position / block_size]
   lower = if digit > 0 { parts[digit - 1].bits } else { 0 }
-  side_of_middle(position) * (u64(parts[digit].bits ^ lower) & toward_middle(position)).count_ones()
+  between = u64(parts[digit].bits ^ lower) & toward_middle(position)
+  proof ones_from_middle(self, position, digit, between)
+  side_of_middle(position) * between.count_ones()
 }
+
+pub spec fn middle_of(block: Int) -> Int { block * block_size + half_block }
 
 // Returns a bit for each entry that lies between the position and the middle of its block.
 inline fn toward_middle(position: Size) -> u64 {

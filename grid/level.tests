@@ -2,10 +2,10 @@ import random
 
 // The entries are added twice, to show that a section doesn't depend on the one before it.
 fn expect_sums_and_counts(entries: [Entry]) {
-  var level = Level.new(0)
-  level.add_section(entries, 0)
+  var level = Level.new(0, 0)
+  level.add_section(entries)
   second_start = level.end()
-  level.add_section(entries, 0)
+  level.add_section(entries)
   level.finish()
 
   for start in [0, second_start] {

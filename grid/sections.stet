@@ -90,6 +90,10 @@ pub proof fn next_position(section: Section, position: Int, shift: Shift, digit:
   }
 }
 
+pub proof fn next_digit(section: Section, position: Int, shift: Shift, digit: Int) {
+  claim section.sum_to(position, shift, digit - 1) <= section.sum_to(position, shift, digit)
+}
+
 // A layout says which section each block is in. A section has all the blocks from its start to its
 // end, and its total fits in an Int.
 pub spec fn is_layout(layout: [Section]) -> Bool {

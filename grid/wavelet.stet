@@ -7,11 +7,11 @@
 // limit's digit.
 
 import ./level { Level }
-import ./sections { Digit, Shift, block_size, digit_bits, digit_of, half_block, radix }
+import ./sections { Digit, block_size, digit_bits, digit_of, half_block, radix }
 import ./weights { Entry }
 
 // places[b][d] is where the next level has the first entry with digit d from block b's middle on.
-type UpperLevel { shift: Shift, level: Level, places: List<[Int; radix]> }
+type UpperLevel { level: Level, places: List<[Int; radix]> }
 
 pub type Wavelet { upper: List<UpperLevel>, lowest: Level }
 
@@ -23,10 +23,10 @@ pub fn Wavelet.new(digit_count: Size, entry_count: Size, section_count: Size) ->
   for digit in reverse 1..digit_count {
     var places = List<[Int; radix]>()
     places.reserve_exact(block_count)
-    upper.push(UpperLevel { shift: digit * digit_bits, level: Level.new(block_count), places })
+    upper.push(UpperLevel { level: Level.new(digit * digit_bits, block_count), places })
   }
 
-  Wavelet { upper, lowest: Level.new(block_count) }
+  Wavelet { upper, lowest: Level.new(0, block_count) }
 }
 
 // Returns the new section's first position, and leaves the entries in another order. No weight may
@@ -35,13 +35,13 @@ pub fn Wavelet.add_section(edit self, edit entries: List<Entry>) -> Size {
   start = @lowest.end()
   var grouped = List<Entry>()
   for edit upper in @upper {
-    upper.level.add_section(entries, upper.shift)
+    upper.level.add_section(entries)
     grouped.grow_to(entries.size, Entry { value: 0, weight: 0 })
     upper.group_by_digit(entries, start, edit grouped)
     swap(edit entries, edit grouped)
   }
 
-  @lowest.add_section(entries, 0)
+  @lowest.add_section(entries)
   start
 }
 
@@ -54,13 +54,13 @@ pub fn Wavelet.finish(edit self) {
 // Copies a section's entries in the next level's order, and notes their places.
 fn UpperLevel.group_by_digit(edit self, entries: [Entry], start: Size, edit grouped: [Entry]) {
   var next = [0; radix], place: Int = start
-  for entry in entries { next[digit_of(entry.value, @shift)] += 1 }
+  for entry in entries { next[digit_of(entry.value, @level.shift)] += 1 }
   for edit count in next { place += replace(edit count, place) }
 
   for at, entry in entries {
     if at % block_size == half_block { @places.push(next) }
 
-    digit = digit_of(entry.value, @shift)
+    digit = digit_of(entry.value, @level.shift)
     grouped[next[digit] - start] = entry
     next[digit] += 1
   }
@@ -81,7 +81,7 @@ simd fn Wavelet.descend(self, start: Size, end: Size, limit: Size) -> Int {
     if from == to { return total }
 
     // These values match the limit's higher digits, and have a lower one here.
-    digit = digit_of(limit, upper.shift)
+    digit = digit_of(limit, upper.level.shift)
     if digit > 0 { total += weight_between(upper.level, from, to, digit - 1) }
 
     (from, to) = (upper.place_of(from, digit), upper.place_of(to, digit))
