@@ -70,6 +70,8 @@ pub spec fn Section.sum_to(self, position: Int, shift: Shift, digit: Int) -> Int
 pub spec fn Section.count_to(self, position: Int, shift: Shift, digit: Int) -> Int {
   opaque
 
+  claim if position <= @start { result == 0 }
+
   count_of_digit(@before(position), shift, digit)
 }
 

@@ -4,19 +4,19 @@ fn plain_weight_below(entries: [Entry], limit: Int) -> Int {
   entries.sum(entry => if entry.value < limit { entry.weight } else { 0 })
 }
 
-type Section { wavelet: Wavelet, start: Size }
+type Built { wavelet: Wavelet, start: Size }
 
 // The entries are put after another section, which mustn't affect them.
-fn Section.new(entries: [Entry], max_limit: Size) -> Section {
+fn Built.new(entries: [Entry], max_limit: Size) -> Built {
   var wavelet = Wavelet.new(u64(max_limit).bit_width().ceil_div(digit_bits), 0, 0)
   var other = entries.reversed(), own = copy entries
   _ = wavelet.add_section(edit other)
   start = wavelet.add_section(edit own)
   wavelet.finish()
-  Section { wavelet, start }
+  Built { wavelet, start }
 }
 
-fn Section.weight_below(self, start: Size, end: Size, limit: Size) -> Int {
+fn Built.weight_below(self, start: Size, end: Size, limit: Size) -> Int {
   if limit == 0 { return 0 }
   @wavelet.weight_up_to(@start, @start + end, limit - 1)
     - @wavelet.weight_up_to(@start, @start + start, limit - 1)
@@ -28,7 +28,7 @@ test "every range and limit of a short list" (seed: u64) {
   max_limit = 1 + rng.below(9)
   entries =
     List.filled_by(rng.below(12), i => Entry { value: rng.below(max_limit), weight: 1 << i })
-  wavelet = Section.new(entries, max_limit)
+  wavelet = Built.new(entries, max_limit)
   for end in 0..=entries.size {
     for start in 0..=end {
       for limit in 0..=max_limit {
@@ -46,7 +46,7 @@ test "a list of many blocks, with values up to and around a power of two" {
     Entry { value: rng.below(max_limit), weight: rng.below(1 << rng.below(50)) }
   })
 
-  wavelet = Section.new(entries, max_limit)
+  wavelet = Built.new(entries, max_limit)
   expect wavelet.weight_below(0, entries.size, max_limit) == entries.sum(entry => entry.weight)
   for _ in 0..500 {
     end = rng.below(entries.size + 1)
@@ -56,4 +56,4 @@ test "a list of many blocks, with values up to and around a power of two" {
   }
 }
 
-expect Section.new([], 0).weight_below(0, 0, 1) == 0
+expect Built.new([], 0).weight_below(0, 0, 1) == 0
