@@ -7,9 +7,16 @@
 // no bits. It has as many bands as it can without having more samples than there are cells, so the
 // fuller the grid, the fewer levels there are below it.
 
-import ./sections { Shift, digit_bits }
-import ./tally { Rows, Tally }
-import ./wavelet { Wavelet }
+must only panic explicitly
+
+part proofs/grid
+
+import ./sections { Section, Shift, block_size, digit_bits, has_section, with_section }
+import ./tally { ColumnEnd, Rows, Tally, is_band, is_column_end }
+import ./wavelet { Wavelet, agree_above }
+import ./weights {
+  Entry, Point, are_in_grid, corner_weight, max_total, rectangle_weight, total_weight, weight_up_to,
+}
 
 // Column x's sample is samples[first_sample + x], and the band's section begins at `start`.
 type Band { first_sample: Size, start: Size }
@@ -19,9 +26,26 @@ type Band { first_sample: Size, start: Size }
 type Sample { earlier_weight: Int, end: Size }
 
 // Row y is in bands[y >> band_bits].
-pub type Grid { band_bits: Shift, bands: List<Band>, samples: List<Sample>, cells: Wavelet }
+pub type Grid {
+  band_bits: Shift,
+  bands: List<Band> = [],
+  samples: List<Sample> = [],
+  cells: Wavelet,
+  pub readonly points: ProofOnly<List<Point>>,
+  pub readonly side: ProofOnly<Size>,
+  rows_added: ProofOnly<Size> = proof_only(0),
+}
+  claim are_in_grid(@points, @side) and @band_bits == @cells.digit_count() * digit_bits
+  claim every y in 0..@rows_added {
+    @bands.get(y >> @band_bits) is some(band)
+      and answers_row(band, @samples, @cells.layout(), @band_bits, @points, y)
+  }
+
+pub spec fn Grid.is_finished(self) -> Bool { @rows_added == @side and @cells.is_finished() }
 
 pub fn Grid.new(take points: Tally) -> Grid {
+  claim result.points == points.added and result.side == points.side and result.is_finished()
+
   // The tally is freed before the wavelet's rows are made, since those are the two largest things.
   var grid = Grid.unfinished(points)
   grid.cells.finish()
@@ -29,60 +53,219 @@ pub fn Grid.new(take points: Tally) -> Grid {
 }
 
 fn Grid.unfinished(take points: Tally) -> Grid {
+  claim result.points == points.added and result.side == points.side
+  claim result.rows_added == result.side and result.cells.is_open()
+
+  spec added = points.added
   side = points.side
   var cells = points.finish()
-  entry_count = cells.entry_count
-
-  var band_bits: Shift = digit_bits
-  while sample_count(side, 1 << band_bits) > max(entry_count, side) { band_bits += digit_bits }
-
+  band_bits = band_bits_for(side, cells.entry_count)
   band_height = 1 << band_bits
-  empty = Wavelet.new(band_bits / digit_bits, entry_count, side.ceil_div(band_height))
-  var grid = Grid { band_bits, bands: [], samples: [], cells: empty }
-  grid.samples.reserve_exact(Int(sample_count(side, band_height)))
+
+  var grid = Grid {
+    band_bits,
+    cells: Wavelet.new(band_bits / digit_bits, cells.entry_count, side.ceil_div(band_height)),
+    points: proof_only(added),
+    side: proof_only(side),
+  }
+
+  grid.samples.reserve_exact(Int(sample_count(side, band_bits)))
 
   var rows = Rows {}, earlier_weights = List.filled(side, 0)
-  for first_row in 0..side by band_height {
-    cells.take_rows(min(first_row + band_height, side), edit rows)
+  prove every x in 0..side { corner_weight(added, x, -1) == 0 } by {
+    corner_is_empty(added, side, x, -1)
+  }
+
+  while cells.rows_taken < side {
+    decreases side - cells.rows_taken
+    invariant cells.points == added
+      and cells.side() == side
+      and rows.columns.size == cells.rows_taken
+    invariant grid.points == added
+      and grid.side == side
+      and grid.band_bits == band_bits
+      and grid.cells.is_open()
+    invariant grid.rows_added == cells.rows_taken
+      and cells.rows_taken == min(grid.bands.size << band_bits, side)
+    invariant earlier_weights.size == side
+    invariant every x, weight in earlier_weights {
+      weight == corner_weight(added, x, cells.rows_taken - 1)
+    }
+
+    proof rows_of_band(grid.bands.size, band_bits)
+    cells.take_rows(min(cells.rows_taken + band_height, side), edit rows)
     grid.add_band(edit rows, edit earlier_weights)
   }
 
   grid
 }
 
+// One band of this many bits has all the rows that a list has room for.
+const max_band_bits = 48
+
+fn band_bits_for(side: Size, entry_count: Size) -> Shift {
+  proved require side <= 1 << max_band_bits
+
+  claim digit_bits <= result <= max_band_bits and result % digit_bits == 0
+  claim sample_count(side, result) <= max(entry_count, side)
+
+  var band_bits: Shift = digit_bits
+  while sample_count(side, band_bits) > max(entry_count, side) {
+    decreases max_band_bits - band_bits
+    invariant digit_bits <= band_bits <= max_band_bits and band_bits % digit_bits == 0
+
+    band_bits += digit_bits
+  }
+
+  band_bits
+}
+
 // A band has a sample for each column up to its last row.
-fn sample_count(side: Size, band_height: Int) -> i128 {
-  earlier_bands = i128(max(side - 1, 0) / band_height)
-  earlier_bands * (earlier_bands + 1) / 2 * band_height + side
+fn sample_count(side: Size, band_bits: Shift) -> i128 {
+  claim result >= 0
+  claim if side <= 1 << max_band_bits and band_bits == max_band_bits { result == side }
+
+  earlier_bands: Size = max(side - 1, 0) >> band_bits
+  earlier_rows: Size = earlier_bands << band_bits
+  i128(earlier_rows) * (earlier_bands + 1) / 2 + side
 }
 
 fn Grid.add_band(edit self, edit rows: Rows, edit earlier_weights: [Int]) {
+  spec first_row = old @rows_added
+  spec end = old rows.columns.size
+  proved require @cells.is_open(), first_row < end <= earlier_weights.size
+  proved require rows.columns[0].end == rows.entries.size
+  proved require every y in first_row..end { y >> @band_bits == @bands.size }
+  proved require every x, column in rows.columns {
+    is_column_end(column, rows.entries, @points, x, first_row, end)
+  }
+
+  proved require every x, weight in earlier_weights {
+    weight == corner_weight(@points, x, first_row - 1)
+  }
+
+  claim @points == old @points and @side == old @side and @band_bits == old @band_bits
+  claim @rows_added == end and @bands.size == old @bands.size + 1 and @cells.is_open()
+  claim rows.columns.size == end
+  claim every x, weight in earlier_weights { weight == corner_weight(@points, x, end - 1) }
+
+  spec (entries, earlier_layout) = (rows.entries, @cells.layout())
+  proof column_is_sampled(
+    rows.columns[0],
+    entries,
+    earlier_layout,
+    @band_bits,
+    @bands.size,
+    @points,
+    0,
+    first_row,
+    end,
+  )
   start = @cells.add_section(edit rows.entries)
-  @bands.push(Band { first_sample: @samples.size, start })
+  band = Band { first_sample: @samples.size, start }
+  @bands.push(band)
 
   for x, column in rows.columns {
-    @samples.push(Sample { earlier_weight: earlier_weights[x], end: start + column.end })
+    invariant @samples.size == band.first_sample + x and (old @samples).is_prefix_of(@samples)
+    invariant every done in 0..x {
+      every y in first_row..end {
+        answers_corner(
+          @samples[band.first_sample + done],
+          start,
+          @cells.layout(),
+          @band_bits,
+          @points,
+          done,
+          y,
+        )
+      }
+    }
+
+    invariant every at, weight in earlier_weights {
+      weight == corner_weight(@points, at, if at < x { end - 1 } else { first_row - 1 })
+    }
+
+    proof column_is_sampled(
+      column,
+      entries,
+      earlier_layout,
+      @band_bits,
+      old @bands.size,
+      @points,
+      x,
+      first_row,
+      end,
+    )
+    sample = Sample { earlier_weight: earlier_weights[x], end: start + column.end }
+    prove every y in first_row..end {
+      answers_corner(sample, start, @cells.layout(), @band_bits, @points, x, y)
+    }
+
+    @samples.push(sample)
     earlier_weights[x] += column.weight
+  }
+
+  @rows_added = proof_only(end)
+  prove every x in end..earlier_weights.size {
+    corner_weight(@points, x, end - 1) == corner_weight(@points, x, first_row - 1)
+  } by {
+    corner_is_empty(@points, @side, x, end - 1)
+    corner_is_empty(@points, @side, x, first_row - 1)
+  }
+
+  prove every y in first_row..end {
+    answers_row(band, @samples, @cells.layout(), @band_bits, @points, y)
+  }
+
+  prove every y in 0..first_row {
+    answers_row((old @bands)[y >> @band_bits], @samples, @cells.layout(), @band_bits, @points, y)
+  } by {
+    row_is_still_answered(
+      (old @bands)[y >> @band_bits],
+      old @samples,
+      @samples,
+      earlier_layout,
+      entries,
+      @band_bits,
+      @points,
+      y,
+    )
   }
 }
 
 // Totals the columns x_start..x_end, in the rows y_start..y_end. Both ends are exclusive.
 pub simd fn Grid.total(self, x_start: Size, x_end: Size, y_start: Size, y_end: Size) -> Int {
+  proved require @is_finished(), x_start <= x_end, y_start <= y_end <= @side
+
+  claim result == rectangle_weight(@points, x_start, x_end, y_start, y_end)
+
+  proof corners_make_rectangle(@points, x_start, x_end, y_start, y_end)
   @strip(x_start, x_end, y_end) - @strip(x_start, x_end, y_start)
 }
 
 // Totals the columns x_start..x_end, in the rows before y_end.
 inline fn Grid.strip(self, x_start: Size, x_end: Size, y_end: Size) -> Int {
+  proved require @is_finished(), x_start <= x_end, y_end <= @side
+
+  claim result
+    == corner_weight(@points, x_start, y_end - 1) - corner_weight(@points, x_end, y_end - 1)
+
+  proof corner_is_empty(@points, @side, x_start, y_end - 1)
+  proof corner_is_empty(@points, @side, x_end, y_end - 1)
   if x_start >= y_end { return 0 }
   @corner(x_start, y_end - 1) - if x_end < y_end { @corner(x_end, y_end - 1) } else { 0 }
 }
 
 // Totals column x and those after it, in the rows up to and including y. Call it from a simd fn.
 pub inline fn Grid.corner(self, x: Size, y: Size) -> Int {
-  require x <= y
+  proved require @is_finished(), x <= y < @side
+
+  claim result == corner_weight(@points, x, y)
 
   band = @bands[y >> @band_bits]
+  proof unfold answers_row(band, @samples, @cells.layout(), @band_bits, @points, y)
   sample = @samples[band.first_sample + x]
+  proof unfold answers_corner(sample, band.start, @cells.layout(), @band_bits, @points, x, y)
   sample.earlier_weight + @cells.weight_up_to(band.start, sample.end, y)
 }
 

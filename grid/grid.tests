@@ -3,10 +3,11 @@ import random
 const side = 4
 
 type Coordinate = Int where 0 <= it < side
-data Point { x: Coordinate, y: Coordinate, weight: u32 }
+data DrawnPoint { x: Coordinate, y: Coordinate, weight: u32 }
 
-test "every rectangle's total is that of the points inside it" (drawn: List<Point>) {
-  points = drawn.map(point => Point { ..point, x: min(point.x, point.y), y: max(point.x, point.y) })
+test "every rectangle's total is that of the points inside it" (drawn: List<DrawnPoint>) {
+  points =
+    drawn.map(point => DrawnPoint { ..point, x: min(point.x, point.y), y: max(point.x, point.y) })
   var counted = Tally.new(side)
   for point in points { counted.add(point.x, point.y, point.weight) }
   grid = Grid.new(counted)

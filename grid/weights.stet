@@ -54,6 +54,22 @@ pub spec fn corner_weight(points: [Point], x: Int, y: Int) -> Int {
   points.sum(point => if point.x >= x and point.y <= y { point.weight } else { 0 })
 }
 
+pub spec fn rectangle_weight(
+  points: [Point],
+  x_start: Int,
+  x_end: Int,
+  y_start: Int,
+  y_end: Int,
+) -> Int {
+  claim 0 <= result <= grid_weight(points)
+
+  points.sum(point => if x_start <= point.x < x_end and y_start <= point.y < y_end {
+    point.weight
+  } else {
+    0
+  })
+}
+
 // No point's column is after its row, and their total fits in an Int.
 pub spec fn are_in_grid(points: [Point], side: Int) -> Bool {
   grid_weight(points) <= max_total and every point in points { 0 <= point.x <= point.y < side }

@@ -1,0 +1,131 @@
+// Why the root's samples and the wavelet's sections add up to each corner of the grid.
+
+part of grid
+
+// The sample leads to the entries that make up the rest of the corner's weight.
+spec fn answers_corner(
+  sample: Sample,
+  start: Size,
+  layout: [Section],
+  band_bits: Shift,
+  points: [Point],
+  x: Int,
+  y: Size,
+) -> Bool {
+  opaque
+
+  section = layout.get(start / block_size) else return false
+  has_section(layout, section)
+    and section.start == start
+    and start <= sample.end <= section.end()
+    and agree_above(section.before(sample.end), y, band_bits)
+    and sample.earlier_weight + weight_up_to(section.before(sample.end), y)
+      == corner_weight(points, x, y)
+}
+
+spec fn answers_row(
+  band: Band,
+  samples: [Sample],
+  layout: [Section],
+  band_bits: Shift,
+  points: [Point],
+  y: Size,
+) -> Bool {
+  opaque
+
+  band.first_sample + y < samples.size and every x in 0..=y {
+    answers_corner(samples[band.first_sample + x], band.start, layout, band_bits, points, x, y)
+  }
+}
+
+proof fn row_is_still_answered(
+  band: Band,
+  samples: [Sample],
+  more_samples: [Sample],
+  layout: [Section],
+  entries: [Entry],
+  band_bits: Shift,
+  points: [Point],
+  y: Size,
+) {
+  require answers_row(band, samples, layout, band_bits, points, y),
+    samples.is_prefix_of(more_samples)
+
+  claim answers_row(band, more_samples, with_section(layout, entries), band_bits, points, y)
+
+  unfold answers_row(band, samples, layout, band_bits, points, y)
+  prove every x in 0..=y {
+    answers_corner(
+      samples[band.first_sample + x],
+      band.start,
+      with_section(layout, entries),
+      band_bits,
+      points,
+      x,
+      y,
+    )
+  } by {
+    unfold answers_corner(
+      samples[band.first_sample + x],
+      band.start,
+      layout,
+      band_bits,
+      points,
+      x,
+      y,
+    )
+  }
+}
+
+proof fn column_is_sampled(
+  column: ColumnEnd,
+  entries: [Entry],
+  layout: [Section],
+  band_bits: Shift,
+  band: Int,
+  points: [Point],
+  x: Int,
+  first_row: Size,
+  end: Size,
+) {
+  spec section = Section { start: layout.size * block_size, entries }
+  spec own = section.before(section.start + column.end)
+  spec earlier = corner_weight(points, x, first_row - 1)
+
+  require is_column_end(column, entries, points, x, first_row, end)
+  require every y in first_row..end { y >> band_bits == band }
+
+  claim earlier + column.weight == corner_weight(points, x, end - 1)
+  claim every y in first_row..end {
+    agree_above(own, y, band_bits) and earlier + weight_up_to(own, y) == corner_weight(points, x, y)
+  }
+
+  unfold is_band(entries[..column.end], points, x, first_row, end)
+}
+
+proof fn rows_of_band(band: Size, band_bits: Shift) {
+  claim (band + 1) << band_bits == (band << band_bits) + (1 << band_bits)
+  claim every y in (band << band_bits)..((band + 1) << band_bits) { y >> band_bits == band }
+}
+
+proof fn corner_is_empty(points: [Point], side: Int, x: Int, y: Int) {
+  require are_in_grid(points, side)
+
+  claim if x > y { corner_weight(points, x, y) == 0 }
+}
+
+proof fn corners_make_rectangle(
+  points: [Point],
+  x_start: Int,
+  x_end: Int,
+  y_start: Int,
+  y_end: Int,
+) {
+  require x_start <= x_end, y_start <= y_end
+
+  claim rectangle_weight(points, x_start, x_end, y_start, y_end)
+    == corner_weight(points, x_start, y_end - 1)
+      - corner_weight(points, x_end, y_end - 1)
+      - corner_weight(points, x_start, y_start - 1)
+      + corner_weight(points, x_end, y_start - 1)
+}
