@@ -6,9 +6,13 @@
 
 pub module
 
+must only panic explicitly
+
+part proofs/forecaster
+
 import ./grid/grid { Grid }
 import ./grid/tally { Tally }
-import ./grid/weights { grid_weight }
+import ./grid/weights { Point, corner_weight, grid_weight, rectangle_weight }
 import ./runs
 import ./search
 
@@ -36,26 +40,65 @@ Invalid is Shown {
   }
 }
 
+// A chunk counts as freed only when every backup that holds it is gone, and then it counts once.
+pub spec fn freed_bytes(chunks: [Chunk], deleted: [Run]) -> Int {
+  chunks.sum(chunk => if is_freed(chunk, deleted) { chunk.size } else { 0 })
+}
+
+pub spec fn is_freed(chunk: Chunk, deleted: [Run]) -> Bool {
+  opaque
+
+  every backup in chunk.first..=chunk.last { runs.covers(deleted, backup) }
+}
+
+// The bytes of the chunks that begin in one run and end in another.
+pub spec fn bytes_within(chunks: [Chunk], firsts: Run, lasts: Run) -> Int {
+  chunks.sum(chunk => {
+    is_inside =
+      firsts.first <= chunk.first <= firsts.last and lasts.first <= chunk.last <= lasts.last
+    if is_inside { chunk.size } else { 0 }
+  })
+}
+
+pub spec fn is_valid(chunk: Chunk, backup_count: Int) -> Bool {
+  0 <= chunk.first <= chunk.last < backup_count and chunk.size >= 0
+}
+
+pub spec fn total_size(chunks: [Chunk]) -> Int { chunks.sum(chunk => chunk.size) }
+
 // Takes chunks one at a time, in any order, so that they needn't all fit in memory.
-pub type Builder { total_bytes: Int, points: Tally }
-  claim @total_bytes == grid_weight(@points.added)
+pub type Builder {
+  total_bytes: Int,
+  points: Tally,
+
+  // The chunks that were accepted. Only proofs keep them.
+  pub readonly chunks: ProofOnly<List<Chunk>> = proof_only([]),
+}
+  claim @total_bytes == total_size(@chunks) and are_points_of(@points.added, @chunks)
+
+pub spec fn Builder.backup_count(self) -> Int { @points.side }
+
+// Whether a builder has to accept the chunk.
+pub spec fn Builder.has_room_for(self, chunk: Chunk) -> Bool {
+  is_valid(chunk, @backup_count()) and total_size(@chunks) + chunk.size <= Int.max_value()
+}
 
 pub fn Builder.new(backup_count: Size) -> Builder {
+  claim result.backup_count() == backup_count and result.chunks.is_empty()
+
   Builder { total_bytes: 0, points: Tally.new(backup_count) }
 }
 
 // Add each stored chunk once, however many backups hold it. A chunk that's refused changes nothing.
 pub inline fn Builder.add(edit self, chunk: Chunk) fails Invalid {
-  claim succeeds
-    == (0 <= chunk.first <= chunk.last < @points.side
-      and chunk.size >= 0
-      and old @total_bytes + chunk.size <= Int.max_value())
-
+  claim succeeds == (old self).has_room_for(chunk)
   claim if succeeds {
-    @total_bytes == old @total_bytes + chunk.size
+    @chunks == old @chunks + [chunk] and @backup_count() == (old self).backup_count()
   } else {
     identical(self, old self)
   }
+
+  proof totals_agree(@points.added, @chunks)
 
   // Only a valid span has a counter, so the usual chunk needs no other check.
   increment = @points.increment_for(chunk.first, chunk.last, chunk.size) catch _ {
@@ -64,6 +107,7 @@ pub inline fn Builder.add(edit self, chunk: Chunk) fails Invalid {
 
   @total_bytes = total_with(@total_bytes, chunk.size)
   @points.count(increment)
+  @chunks = proof_only(@chunks + [chunk])
 }
 
 // This is simd only to keep it from being inlined.
@@ -71,8 +115,10 @@ simd fn Builder.check_and_add(edit self, chunk: Chunk) fails Invalid {
   check_run(Run { first: chunk.first, last: chunk.last }, @points.side)
   if chunk.size < 0 { fail :negative_size(chunk.size) }
 
+  proof totals_agree(@points.added, @chunks)
   @total_bytes = total_with(@total_bytes, chunk.size)
   @points.add(chunk.first, chunk.last, chunk.size)
+  @chunks = proof_only(@chunks + [chunk])
 }
 
 // Every other sum is a part of this one, so none of them can overflow.
@@ -81,37 +127,80 @@ fn total_with(total: Int, size: Int) -> Int fails Invalid {
 }
 
 pub fn Builder.build(take self) -> Forecaster {
-  Forecaster { backup_count: @points.side, total_bytes: @total_bytes, grid: Grid.new(@points) }
+  claim result.chunks == @chunks and result.backup_count == @backup_count()
+
+  Forecaster {
+    backup_count: @points.side,
+    total_bytes: @total_bytes,
+    grid: Grid.new(@points),
+    chunks: @chunks,
+  }
 }
 
 // Answers questions about a fixed set of backups. It never changes, and deletes nothing itself.
-pub type Forecaster { pub readonly backup_count: Size, pub readonly total_bytes: Int, grid: Grid }
+pub type Forecaster {
+  pub readonly backup_count: Size,
+  pub readonly total_bytes: Int,
+  grid: Grid,
+
+  // The chunks that it was built from. Only proofs keep them.
+  pub readonly chunks: ProofOnly<List<Chunk>>,
+}
+  claim @total_bytes == total_size(@chunks)
+    and every chunk in @chunks { is_valid(chunk, @backup_count) }
+  claim @grid.is_finished() and @grid.side == @backup_count and are_points_of(@grid.points, @chunks)
 
 pub fn Forecaster.new(backup_count: Size, chunks: [Chunk]) -> Forecaster fails Invalid {
+  claim succeeds
+    == (total_size(chunks) <= Int.max_value()
+      and every chunk in chunks { is_valid(chunk, backup_count) })
+  claim if succeeds {
+    result.chunks == chunks and result.backup_count == backup_count
+  }
+
   var builder = Builder.new(backup_count)
-  for chunk in chunks { builder.add(chunk) }
+  for done, chunk in chunks {
+    invariant builder.chunks == chunks[..done] and builder.backup_count() == backup_count
+
+    proof part_is_no_larger(chunks, done, backup_count)
+    builder.add(chunk)
+  }
+
   builder.build()
 }
 
 // Returns the bytes that deleting the run would free.
 pub fn Forecaster.freed_by(self, run: Run) -> Int fails Invalid {
   claim succeeds == (0 <= run.first <= run.last < @backup_count)
-  claim if succeeds { result == @price(run.first, run.last) }
+  claim if succeeds { result == freed_bytes(@chunks, [run]) }
 
   check_run(run, @backup_count)
-  @price(run.first, run.last)
+  @price(run)
 }
 
 // Returns the bytes that deleting all of the runs would free. They may touch, overlap or repeat,
 // and be in any order.
 pub simd fn Forecaster.freed_by_all(self, deleted: [Run]) -> Int fails Invalid {
   claim succeeds == every run in deleted { 0 <= run.first <= run.last < @backup_count }
+  claim if succeeds { result == freed_bytes(@chunks, deleted) }
 
   for run in deleted { check_run(run, @backup_count) }
 
   // A chunk's span is unbroken, so a chunk that's freed lies inside exactly one joined run.
+  joined = runs.joined(deleted)
+  proof nothing_is_freed(@chunks, @backup_count)
+
   var freed = 0
-  for run in runs.joined(deleted) { freed += @grid.corner(run.first, run.last) }
+  for done, run in joined {
+    invariant freed == freed_bytes(@chunks, joined[..done])
+
+    proof run_is_corner(@grid.points, @chunks, @backup_count, run)
+    proof apart_runs_add_up(@chunks, @backup_count, joined, done)
+    freed += @grid.corner(run.first, run.last)
+  }
+
+  proof more_never_frees_less(@chunks, @backup_count, joined, deleted)
+  proof more_never_frees_less(@chunks, @backup_count, deleted, joined)
   freed
 }
 
@@ -119,9 +208,11 @@ pub simd fn Forecaster.freed_by_all(self, deleted: [Run]) -> Int fails Invalid {
 // last is one of `lasts`.
 pub fn Forecaster.bytes_in(self, firsts: Run, lasts: Run) -> Int fails Invalid {
   claim succeeds == every run in [firsts, lasts] { 0 <= run.first <= run.last < @backup_count }
+  claim if succeeds { result == bytes_within(@chunks, firsts, lasts) }
 
   check_run(firsts, @backup_count)
   check_run(lasts, @backup_count)
+  proof runs_are_rectangle(@grid.points, @chunks, firsts, lasts)
   @grid.total(firsts.first, firsts.last + 1, lasts.first, lasts.last + 1)
 }
 
@@ -137,14 +228,14 @@ pub fn Forecaster.suggest(self, wanted: Int, protected: [Int]) -> Suggestion fai
   }
 
   claim if succeeds and result is :delete(run) {
-    0 <= run.first <= run.last < @backup_count and @freed_by(run) >= wanted
+    0 <= run.first <= run.last < @backup_count and freed_bytes(@chunks, [run]) >= wanted
   }
 
   // Nor does it lose more backups, or newer ones, than another run would have.
-  claim if succeeds and wanted > 0 and @more_never_frees_less() {
+  claim if succeeds and wanted > 0 {
     every last in 0..@backup_count {
       every first in 0..=last {
-        if @price(first, last) >= wanted
+        if freed_bytes(@chunks, [Run { first, last }]) >= wanted
             and every backup in protected { backup < first or backup > last } {
           result is :delete(run) and search.is_no_worse(run, first, last)
         }
@@ -156,7 +247,9 @@ pub fn Forecaster.suggest(self, wanted: Int, protected: [Int]) -> Suggestion fai
   prove every backup in protected { is_protected[backup] }
   if wanted <= 0 { return :not_needed }
 
-  found = search.shortest_run(is_protected, (first, last) => @price(first, last) >= wanted)
+  proof longer_runs_free_no_less(@chunks, @backup_count)
+  found =
+    search.shortest_run(is_protected, (first, last) => @frees_at_least(wanted, Run { first, last }))
   if found is some(run) { :delete(run) } else { :out_of_reach }
 }
 
@@ -164,17 +257,23 @@ pub fn Forecaster.suggest(self, wanted: Int, protected: [Int]) -> Suggestion fai
 pub fn Forecaster.memory_bytes(self) -> Int { @grid.memory_bytes() }
 
 // freed_by, for a run that's known to be valid.
-simd fn Forecaster.price(self, first: Size, last: Size) -> Int { @grid.corner(first, last) }
+simd fn Forecaster.price(self, run: Run) -> Int {
+  proved require 0 <= run.first <= run.last < @backup_count
 
-// This holds whenever the totals are exact, since no chunk has a negative size.
-spec fn Forecaster.more_never_frees_less(self) -> Bool {
-  every later in 0..@backup_count {
-    every last in 0..=later {
-      every first in 0..=last {
-        every earlier in 0..=first { @price(earlier, later) >= @price(first, last) }
-      }
-    }
-  }
+  claim result == freed_bytes(@chunks, [run])
+
+  proof run_is_corner(@grid.points, @chunks, @backup_count, run)
+  @grid.corner(run.first, run.last)
+}
+
+// Whether the run exists, and frees the wanted amount.
+inline fn Forecaster.frees_at_least(self, wanted: Int, run: Run) -> Bool {
+  claim never panics
+  claim terminates
+  claim result
+    == (0 <= run.first <= run.last < @backup_count and freed_bytes(@chunks, [run]) >= wanted)
+
+  0 <= run.first <= run.last < @backup_count and @price(run) >= wanted
 }
 
 // Returns whether each backup is one of those chosen.

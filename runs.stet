@@ -110,11 +110,11 @@ spec fn count_below(keys: [i32], count: Int, limit: Int) -> Int {
   }
 }
 
-spec fn covers(runs: [Run], backup: Int) -> Bool {
+pub spec fn covers(runs: [Run], backup: Int) -> Bool {
   any run in runs { run.first <= backup <= run.last }
 }
 
-spec fn are_apart(runs: [Run]) -> Bool {
+pub spec fn are_apart(runs: [Run]) -> Bool {
   every later in 0..runs.size {
     every earlier in 0..later { runs[earlier].last + 1 < runs[later].first }
   }

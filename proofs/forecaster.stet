@@ -1,0 +1,143 @@
+// Why sums over the grid's points are the sums over chunks that the package's claims promise.
+
+part of forecaster
+
+spec fn are_points_of(points: [Point], chunks: [Chunk]) -> Bool {
+  points.size == chunks.size and every at, chunk in chunks {
+    points[at].x == chunk.first and points[at].y == chunk.last and points[at].weight == chunk.size
+  }
+}
+
+spec fn are_valid(chunks: [Chunk], backup_count: Int) -> Bool {
+  every chunk in chunks { is_valid(chunk, backup_count) }
+}
+
+proof fn totals_agree(points: [Point], chunks: [Chunk]) {
+  require are_points_of(points, chunks)
+
+  claim grid_weight(points) == total_size(chunks)
+
+  if chunks.size > 0 {
+    totals_agree(points[..points.size - 1], chunks[..chunks.size - 1])
+  }
+}
+
+proof fn part_is_no_larger(chunks: [Chunk], done: Int, backup_count: Int) {
+  require 0 <= done < chunks.size
+
+  claim if are_valid(chunks, backup_count) {
+    total_size(chunks[..done]) + chunks[done].size <= total_size(chunks)
+  }
+}
+
+proof fn one_run_frees(chunk: Chunk, run: Run) {
+  require chunk.first <= chunk.last
+
+  claim is_freed(chunk, [run]) == (run.first <= chunk.first and chunk.last <= run.last)
+
+  unfold is_freed(chunk, [run])
+  prove if is_freed(chunk, [run]) {
+    runs.covers([run], chunk.first) and runs.covers([run], chunk.last)
+  }
+}
+
+proof fn run_is_corner(points: [Point], chunks: [Chunk], backup_count: Int, run: Run) {
+  require are_points_of(points, chunks), are_valid(chunks, backup_count)
+
+  claim freed_bytes(chunks, [run]) == corner_weight(points, run.first, run.last)
+
+  if chunks.last() is some(chunk) {
+    run_is_corner(points[..points.size - 1], chunks[..chunks.size - 1], backup_count, run)
+    one_run_frees(chunk, run)
+  }
+}
+
+proof fn runs_are_rectangle(points: [Point], chunks: [Chunk], firsts: Run, lasts: Run) {
+  require are_points_of(points, chunks)
+
+  claim bytes_within(chunks, firsts, lasts)
+    == rectangle_weight(points, firsts.first, firsts.last + 1, lasts.first, lasts.last + 1)
+
+  if chunks.size > 0 {
+    runs_are_rectangle(points[..points.size - 1], chunks[..chunks.size - 1], firsts, lasts)
+  }
+}
+
+proof fn nothing_is_freed(chunks: [Chunk], backup_count: Int) {
+  require are_valid(chunks, backup_count)
+
+  claim freed_bytes(chunks, []) == 0
+
+  prove every chunk in chunks { not is_freed(chunk, []) } by {
+    unfold is_freed(chunk, [])
+    prove not runs.covers([], chunk.first)
+  }
+}
+
+// A kept backup lies just before the next run, so no chunk is freed partly by it.
+proof fn one_side_frees(chunk: Chunk, joined: [Run], done: Int) {
+  spec (earlier, run, both) = (joined[..done], joined[done], joined[..done + 1])
+
+  require chunk.first <= chunk.last, 0 <= done < joined.size, runs.are_apart(joined)
+
+  claim Int(is_freed(chunk, both)) == Int(is_freed(chunk, earlier)) + Int(is_freed(chunk, [run]))
+
+  one_run_frees(chunk, run)
+  unfold is_freed(chunk, both)
+  unfold is_freed(chunk, earlier)
+  prove every backup in chunk.first..=chunk.last {
+    runs.covers(both, backup) == (runs.covers(earlier, backup) or run.first <= backup <= run.last)
+  }
+
+  prove not runs.covers(both, run.first - 1)
+  prove if runs.covers(earlier, chunk.last) { chunk.last < run.first - 1 }
+}
+
+proof fn apart_runs_add_up(chunks: [Chunk], backup_count: Int, joined: [Run], done: Int) {
+  require are_valid(chunks, backup_count), 0 <= done < joined.size, runs.are_apart(joined)
+
+  claim freed_bytes(chunks, joined[..done + 1])
+    == freed_bytes(chunks, joined[..done]) + freed_bytes(chunks, [joined[done]])
+  claim freed_bytes(chunks, joined[..done + 1]) <= total_size(chunks)
+
+  if chunks.last() is some(chunk) {
+    apart_runs_add_up(chunks[..chunks.size - 1], backup_count, joined, done)
+    one_side_frees(chunk, joined, done)
+  }
+}
+
+proof fn more_never_frees_less(chunks: [Chunk], backup_count: Int, fewer: [Run], more: [Run]) {
+  require are_valid(chunks, backup_count)
+  require every backup in 0..backup_count {
+    if runs.covers(fewer, backup) { runs.covers(more, backup) }
+  }
+
+  claim freed_bytes(chunks, fewer) <= freed_bytes(chunks, more)
+
+  if chunks.last() is some(chunk) {
+    more_never_frees_less(chunks[..chunks.size - 1], backup_count, fewer, more)
+    prove if is_freed(chunk, fewer) { is_freed(chunk, more) }
+  }
+}
+
+proof fn longer_runs_free_no_less(chunks: [Chunk], backup_count: Size) {
+  require are_valid(chunks, backup_count)
+
+  claim every later in 0..backup_count {
+    every last in 0..=later {
+      every first in 0..=last {
+        every earlier in 0..=first {
+          freed_bytes(chunks, [Run { first, last }])
+            <= freed_bytes(chunks, [Run { first: earlier, last: later }])
+        }
+      }
+    }
+  } by {
+    more_never_frees_less(
+      chunks,
+      backup_count,
+      [Run { first, last }],
+      [Run { first: earlier, last: later }],
+    )
+  }
+}
