@@ -173,6 +173,8 @@ pub fn Forecaster.new(backup_count: Size, chunks: [Chunk]) -> Forecaster fails I
 pub fn Forecaster.freed_by(self, run: Run) -> Int fails Invalid {
   claim succeeds == (0 <= run.first <= run.last < @backup_count)
   claim if succeeds { result == freed_bytes(@chunks, [run]) }
+  claim never panics
+  claim terminates
 
   check_run(run, @backup_count)
   @price(run)
@@ -183,6 +185,8 @@ pub fn Forecaster.freed_by(self, run: Run) -> Int fails Invalid {
 pub simd fn Forecaster.freed_by_all(self, deleted: [Run]) -> Int fails Invalid {
   claim succeeds == every run in deleted { 0 <= run.first <= run.last < @backup_count }
   claim if succeeds { result == freed_bytes(@chunks, deleted) }
+  claim never panics
+  claim terminates
 
   for run in deleted { check_run(run, @backup_count) }
 
@@ -209,6 +213,8 @@ pub simd fn Forecaster.freed_by_all(self, deleted: [Run]) -> Int fails Invalid {
 pub fn Forecaster.bytes_in(self, firsts: Run, lasts: Run) -> Int fails Invalid {
   claim succeeds == every run in [firsts, lasts] { 0 <= run.first <= run.last < @backup_count }
   claim if succeeds { result == bytes_within(@chunks, firsts, lasts) }
+  claim never panics
+  claim terminates
 
   check_run(firsts, @backup_count)
   check_run(lasts, @backup_count)
@@ -221,6 +227,8 @@ pub fn Forecaster.bytes_in(self, firsts: Run, lasts: Run) -> Int fails Invalid {
 pub fn Forecaster.suggest(self, wanted: Int, protected: [Int]) -> Suggestion fails Invalid {
   claim succeeds == every backup in protected { 0 <= backup < @backup_count }
   claim if succeeds { (result is :not_needed) == (wanted <= 0) }
+  claim never panics
+  claim terminates
 
   // Following a suggestion never loses a protected backup, or leaves the caller short of space.
   claim if succeeds and result is :delete(run) {
