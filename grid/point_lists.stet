@@ -42,6 +42,8 @@ pub spec fn PointLists.held(self, x: Int, y: Int) -> Int {
 }
 
 spec fn unfiled_weight(unfiled: [(Size, Entry)], x: Int, y: Int) -> Int {
+  opaque
+
   claim result >= 0
 
   unfiled.sum(point => if point.0 == x and point.1.value == y { point.1.weight } else { 0 })
@@ -98,10 +100,9 @@ fn PointLists.file_batch(edit self) {
       }
     }
 
-    edit column = @columns[x]
-    column.entries.push(entry)
-    @entry_count += 1
-    if column.entries.size >= column.merge_at { @entry_count -= column.merge(edit @row_weights) }
+    proof point_is_filed(@unfiled, done, side)
+    growth = @columns[x].add(entry, edit @row_weights)
+    @entry_count += growth
   }
 
   @unfiled.clear()
@@ -147,6 +148,22 @@ spec fn is_merge_of(merged: [Entry], entries: [Entry], side: Int) -> Bool {
   }
 }
 
+// Returns how many more entries the column has now, which is negative if a merge dropped some.
+inline fn Column.add(edit self, entry: Entry, edit row_weights: [Weight]) -> Int {
+  proved require can_merge(@entries + [entry], row_weights)
+
+  claim is_merge_of(@entries, old @entries + [entry], row_weights.size)
+  claim every y in 0..row_weights.size {
+    weight_at(@entries, y)
+      == weight_at(old @entries, y) + if y == entry.value { entry.weight } else { 0 }
+  }
+
+  claim every weight in row_weights { weight == 0 }
+
+  @entries.push(entry)
+  if @entries.size >= @merge_at { 1 - @merge(edit row_weights) } else { 1 }
+}
+
 inline fn Column.into_cells(take self, edit row_weights: [Weight]) -> List<Entry> {
   proved require can_merge(@entries, row_weights)
 
@@ -162,7 +179,7 @@ inline fn Column.into_cells(take self, edit row_weights: [Weight]) -> List<Entry
 }
 
 // Leaves one entry for each row that has any weight, and returns how many entries were dropped.
-fn Column.merge(edit self, edit row_weights: [Weight]) -> Int {
+fn Column.merge(edit self, edit row_weights: [Weight]) -> Size {
   proved require can_merge(@entries, row_weights)
 
   claim is_merge_of(@entries, old @entries, row_weights.size)
@@ -201,4 +218,20 @@ fn Column.merge(edit self, edit row_weights: [Weight]) -> Int {
   @entries.truncate(kept)
   @merge_at = max(2 * kept, min_merge_size)
   dropped
+}
+
+proof fn point_is_filed(unfiled: [(Size, Entry)], done: Int, side: Int) {
+  spec (column, entry) = (unfiled[done].0, unfiled[done].1)
+
+  require 0 <= done < unfiled.size
+
+  claim every x in 0..side {
+    every y in 0..side {
+      unfiled_weight(unfiled[done..], x, y)
+        == unfiled_weight(unfiled[done + 1..], x, y)
+          + if x == column and y == entry.value { entry.weight } else { 0 }
+    }
+  }
+
+  prove unfiled[done..] == [unfiled[done]] + unfiled[done + 1..]
 }

@@ -8,6 +8,8 @@ type Built { wavelet: Wavelet, start: Size }
 
 // The entries are put after another section, which mustn't affect them.
 fn Built.new(entries: [Entry], max_limit: Size) -> Built {
+  proved require total_weight(entries) <= max_total
+
   var wavelet = Wavelet.new(u64(max_limit).bit_width().ceil_div(digit_bits), 0, 0)
   var other = entries.reversed(), own = copy entries
   _ = wavelet.add_section(edit other)

@@ -78,6 +78,31 @@ test "totals are exact up to the largest Int, and a byte more is refused" {
   expect backups.freed_by(run(1, 2)) == 1
 }
 
+// Of these, only backups 0 to 2 exist.
+type NearBackup = Int where -1 <= it <= 3
+
+test "refused chunks among good ones of any size change no price" (
+  offered: List<(Int, NearBackup, NearBackup)>,
+) {
+  var builder = Builder.new(3), accepted = List<Chunk>(), room = Int.max_value()
+  for (size, first, last) in offered {
+    chunk = Chunk { size, first, last }
+    if 0 <= first <= last < 3 and 0 <= size <= room {
+      builder.add(chunk)
+      accepted.push(chunk)
+      room -= size
+    } else {
+      expect builder.add(chunk) fails _
+    }
+  }
+
+  backups = builder.build()
+  expect backups.total_bytes == Int.max_value() - room
+  for deleted in model.all_runs(3) {
+    expect backups.freed_by(deleted) == model.freed(accepted, [deleted])
+  }
+}
+
 test "there needn't be any chunks, or any backups" {
   expect Forecaster.new(3, []).freed_by(run(0, 2)) == 0
   expect Forecaster.new(0, []).total_bytes == 0
