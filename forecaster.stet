@@ -98,8 +98,6 @@ pub inline fn Builder.add(edit self, chunk: Chunk) fails Invalid {
     identical(self, old self)
   }
 
-  proof totals_agree(@points.added, @chunks)
-
   // Only a valid span has a counter, so the usual chunk needs no other check.
   increment = @points.increment_for(chunk.first, chunk.last, chunk.size) catch _ {
     return @check_and_add(chunk)
@@ -115,7 +113,6 @@ simd fn Builder.check_and_add(edit self, chunk: Chunk) fails Invalid {
   check_run(Run { first: chunk.first, last: chunk.last }, @points.side)
   if chunk.size < 0 { fail :negative_size(chunk.size) }
 
-  proof totals_agree(@points.added, @chunks)
   @total_bytes = total_with(@total_bytes, chunk.size)
   @points.add(chunk.first, chunk.last, chunk.size)
   @chunks = proof_only(@chunks + [chunk])
@@ -160,8 +157,6 @@ pub fn Forecaster.new(backup_count: Size, chunks: [Chunk]) -> Forecaster fails I
 
   var builder = Builder.new(backup_count)
   for done, chunk in chunks {
-    invariant builder.chunks == chunks[..done] and builder.backup_count() == backup_count
-
     proof part_is_no_larger(chunks, done, backup_count)
     builder.add(chunk)
   }
@@ -218,7 +213,6 @@ pub fn Forecaster.bytes_in(self, firsts: Run, lasts: Run) -> Int fails Invalid {
 
   check_run(firsts, @backup_count)
   check_run(lasts, @backup_count)
-  proof runs_are_rectangle(@grid.points, @chunks, firsts, lasts)
   @grid.total(firsts.first, firsts.last + 1, lasts.first, lasts.last + 1)
 }
 

@@ -26,8 +26,4 @@ pub proof fn deleting_everything_frees_everything(backups: Forecaster) {
   require backups.backup_count > 0
 
   claim backups.freed_by(Run { first: 0, last: backups.backup_count - 1 }) == backups.total_bytes
-
-  prove every chunk in backups.chunks {
-    forecaster.is_freed(chunk, [Run { first: 0, last: backups.backup_count - 1 }])
-  }
 }

@@ -35,8 +35,6 @@ pub fn shortest_run(is_protected: [Bool], frees_enough: pure fn(Int, Int) -> Boo
 
   var best: Run? = none, start: Size = 0
   while start < is_protected.size {
-    invariant start == 0 or start > backup_count or is_protected[start - 1]
-
     // No run before this unprotected stretch can beat the best.
     invariant if more_never_frees_less {
       every to in 0..backup_count {
@@ -148,7 +146,6 @@ fn earliest_last(first: Int, last: Int, frees_enough: pure fn(Int, Int) -> Bool)
   var too_early = first - 1, enough = last, step = 1
   while enough - too_early > 1 {
     invariant first - 1 <= too_early < enough <= last and step > 0 and frees_enough(first, enough)
-    invariant too_early < first or not frees_enough(first, too_early)
 
     step = min(step, (enough - too_early) / 2)
     if frees_enough(first, enough - step) { enough -= step } else { too_early = enough - step }

@@ -153,24 +153,15 @@ pub fn Cells.take_rows(edit self, end: Size, edit rows: Rows) {
   starts = @row_starts.slice(@rows_taken, end) else []
   rows.columns.grow_to(end, ColumnEnd { end: 0, weight: 0 })
 
-  prove every y in @rows_taken..end { row_weight(@points, end, y) == 0 } by {
-    nothing_is_past_diagonal(@points, side, end, y)
-  }
+  prove every y in @rows_taken..end { row_weight(@points, end, y) == 0 }
 
   var count: Size = 0, total = 0
   for x in reverse 0..end {
-    invariant @columns.size == side and rows.columns.size == end and count <= rows.entries.size
     invariant total == total_weight(rows.entries[..count])
       and (x == end or rows.columns[x].end == count)
-    invariant has_same_rows(rows.entries[..count], @points, x, @rows_taken, end)
-    invariant every done in x..end {
-      is_column_end(rows.columns[done], rows.entries[..count], @points, done, @rows_taken, end)
-    }
 
-    invariant every at, column in @columns {
-      first = max(at, if at < x { @rows_taken } else { end })
-      is_rest_of_column(column, @row_starts, @counters, @points, at, first, side)
-    }
+    // The entries so far are the band's cells in the columns that are done.
+    invariant has_same_rows(rows.entries[..count], @points, x, @rows_taken, end)
 
     // The processor doesn't fetch ahead by itself in this many rows at once.
     if x % counters_per_cache_line == 0 {
@@ -180,8 +171,6 @@ pub fn Cells.take_rows(edit self, end: Size, edit rows: Rows) {
     spec later = rows.entries[..count]
     spec whole = @columns[x]
     spec first_row = max(x, @rows_taken)
-    prove is_rest_of_column(whole, @row_starts, @counters, @points, x, first_row, side)
-    proof unfold is_rest_of_column(whole, @row_starts, @counters, @points, x, first_row, side)
     proof column_fits(whole, @points, x, first_row, side)
 
     (counted_end, counted_weight) =
@@ -208,11 +197,6 @@ pub fn Cells.take_rows(edit self, end: Size, edit rows: Rows) {
     )
     proof column_is_added(later, counted, listed, @points, x, @rows_taken, end)
     proof rows_make_band(later + counted + listed, @points, x, @rows_taken, end)
-    prove every done in x + 1..end {
-      is_column_end(rows.columns[done], rows.entries[..listed_end], @points, done, @rows_taken, end)
-    } by {
-      prove rows.entries[..listed_end][..rows.columns[done].end] == later[..rows.columns[done].end]
-    }
 
     count = listed_end
     total += counted_weight + listed_weight
@@ -258,7 +242,6 @@ inline fn copy_counted(
   starts = row_starts.slice(first_row, end) else return (count, 0)
   make_room(edit entries, count + starts.size)
   (used, weight) = copy_used(counters[x..], starts, first_row, edit entries[count..])
-  prove entries[count..count + used] == entries[count..][..used]
   (count + used, weight)
 }
 
@@ -281,9 +264,6 @@ inline fn copy_used(
 
   var used: Size = 0, total = 0
   for k, start in starts {
-    invariant used <= k and 0 <= total <= k * max_piece
-    invariant total == total_weight(entries[..used])
-    invariant has_rows_in(entries[..used], first_row, first_row + k)
     invariant every y in first_row..first_row + starts.size {
       weight_at(entries[..used], y)
         == if y < first_row + k { Int(counters[starts[y - first_row]]) } else { 0 }
@@ -359,13 +339,10 @@ inline fn write_pieces(
   while left > 0 {
     decreases left
     invariant left >= 0 and was_appended(entries, old entries, count, at, cell.weight - left)
-    invariant every done in count..at { entries[done].value == cell.value }
 
     weight = min(left, max_weight)
-    spec written = entries[count..at]
     make_room(edit entries, at + 1)
     entries[at] = Entry { ..cell, weight }
-    prove entries[count..at + 1] == written + [entries[at]]
     at += 1
     left -= weight
   }

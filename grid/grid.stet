@@ -72,27 +72,16 @@ fn Grid.unfinished(take points: Tally) -> Grid {
   grid.samples.reserve_exact(Int(sample_count(side, band_bits)))
 
   var rows = Rows {}, earlier_weights = List.filled(side, 0)
-  prove every x in 0..side { corner_weight(added, x, -1) == 0 } by {
-    corner_is_empty(added, side, x, -1)
-  }
-
   while cells.rows_taken < side {
     decreases side - cells.rows_taken
-    invariant cells.points == added
-      and cells.side() == side
-      and rows.columns.size == cells.rows_taken
-    invariant grid.points == added
-      and grid.side == side
-      and grid.band_bits == band_bits
-      and grid.cells.is_open()
     invariant grid.rows_added == cells.rows_taken
       and cells.rows_taken == min(grid.bands.size << band_bits, side)
-    invariant earlier_weights.size == side
+
+    // Each column's earlier weight is its corner just above the next band.
     invariant every x, weight in earlier_weights {
       weight == corner_weight(added, x, cells.rows_taken - 1)
     }
 
-    proof rows_of_band(grid.bands.size, band_bits)
     cells.take_rows(min(cells.rows_taken + band_height, side), edit rows)
     grid.add_band(edit rows, edit earlier_weights)
   }
@@ -112,7 +101,6 @@ fn band_bits_for(side: Size, entry_count: Size) -> Shift {
   var band_bits: Shift = digit_bits
   while sample_count(side, band_bits) > max(entry_count, side) {
     decreases max_band_bits - band_bits
-    invariant digit_bits <= band_bits <= max_band_bits and band_bits % digit_bits == 0
 
     band_bits += digit_bits
   }
@@ -150,17 +138,6 @@ fn Grid.add_band(edit self, edit rows: Rows, edit earlier_weights: [Int]) {
   claim every x, weight in earlier_weights { weight == corner_weight(@points, x, end - 1) }
 
   spec (entries, earlier_layout) = (rows.entries, @cells.layout())
-  proof column_is_sampled(
-    rows.columns[0],
-    entries,
-    earlier_layout,
-    @band_bits,
-    @bands.size,
-    @points,
-    0,
-    first_row,
-    end,
-  )
   start = @cells.add_section(edit rows.entries)
   band = Band { first_sample: @samples.size, start }
   @bands.push(band)
@@ -181,10 +158,6 @@ fn Grid.add_band(edit self, edit rows: Rows, edit earlier_weights: [Int]) {
       }
     }
 
-    invariant every at, weight in earlier_weights {
-      weight == corner_weight(@points, at, if at < x { end - 1 } else { first_row - 1 })
-    }
-
     proof column_is_sampled(
       column,
       entries,
@@ -196,12 +169,7 @@ fn Grid.add_band(edit self, edit rows: Rows, edit earlier_weights: [Int]) {
       first_row,
       end,
     )
-    sample = Sample { earlier_weight: earlier_weights[x], end: start + column.end }
-    prove every y in first_row..end {
-      answers_corner(sample, start, @cells.layout(), @band_bits, @points, x, y)
-    }
-
-    @samples.push(sample)
+    @samples.push(Sample { earlier_weight: earlier_weights[x], end: start + column.end })
     earlier_weights[x] += column.weight
   }
 
@@ -210,7 +178,6 @@ fn Grid.add_band(edit self, edit rows: Rows, edit earlier_weights: [Int]) {
     corner_weight(@points, x, end - 1) == corner_weight(@points, x, first_row - 1)
   } by {
     corner_is_empty(@points, @side, x, end - 1)
-    corner_is_empty(@points, @side, x, first_row - 1)
   }
 
   prove every y in first_row..end {
@@ -239,7 +206,6 @@ pub simd fn Grid.total(self, x_start: Size, x_end: Size, y_start: Size, y_end: S
 
   claim result == rectangle_weight(@points, x_start, x_end, y_start, y_end)
 
-  proof corners_make_rectangle(@points, x_start, x_end, y_start, y_end)
   @strip(x_start, x_end, y_end) - @strip(x_start, x_end, y_start)
 }
 
@@ -250,8 +216,6 @@ inline fn Grid.strip(self, x_start: Size, x_end: Size, y_end: Size) -> Int {
   claim result
     == corner_weight(@points, x_start, y_end - 1) - corner_weight(@points, x_end, y_end - 1)
 
-  proof corner_is_empty(@points, @side, x_start, y_end - 1)
-  proof corner_is_empty(@points, @side, x_end, y_end - 1)
   if x_start >= y_end { return 0 }
   @corner(x_start, y_end - 1) - if x_end < y_end { @corner(x_end, y_end - 1) } else { 0 }
 }

@@ -75,29 +75,19 @@ pub simd fn Level.add_section(edit self, entries: [Entry]) {
   while at + block_size <= entries.size {
     invariant at <= entries.size and @digits.size * block_size == section.start + at
     invariant @weights.lows.size == 2 * @digits.size
-    invariant has_weights(@weights, layout) and has_digits(@digits, layout, @shift)
 
     block = entries[at..at + block_size]
     digits = digits_of(block, @shift)
-    prove layout[@digits.size] == section
-    prove are_digits_of(digits, section, @digits.size * block_size, @shift)
     @digits.push(digits)
     add_weights(edit @weights, block, proof_only(layout))
     at += block_size
   }
 
   var padded = [Entry { value: 0, weight: 0 }; block_size]
-  for k, entry in entries[at..] {
-    invariant every slot in 0..block_size {
-      if slot < k { padded[slot] == entries[at + slot] } else { padded[slot].weight == 0 }
-    }
-
-    padded[k] = entry
-  }
+  for k, entry in entries[at..] { padded[k] = entry }
 
   var last_digits = digits_of(padded, @shift)
   last_digits[entries.size - at..].fill(padding)
-  prove layout[@digits.size] == section
   prove are_digits_of(last_digits, section, @digits.size * block_size, @shift)
   @digits.push(last_digits)
   add_weights(edit @weights, padded, proof_only(layout))
@@ -126,9 +116,7 @@ inline fn add_weights(edit stored: WeightWords, block: [Entry], layout: ProofOnl
   claim stored.lows.size == 2 * next + 2 and has_weights(stored, layout)
 
   stored.add_half(block[..half_block])
-  prove are_weights_of(stored.half(2 * next), layout[next], 2 * next * half_block)
   stored.add_half(block[half_block..])
-  prove are_weights_of(stored.half(2 * next + 1), layout[next], (2 * next + 1) * half_block)
 }
 
 // Makes the rows.
@@ -140,18 +128,11 @@ pub simd fn Level.finish(edit self) {
   @rows.reserve_exact(@digits.size)
 
   var totals: Totals = [0; padding + 1]
-  proof if @layout.size > 0 { sections.section_of_block(@layout, 0) }
   for block, digits in @digits.take() {
-    invariant @rows.size == block
-    invariant every done, parts in @rows {
-      are_rows_of(parts, @layout[done], done * block_size, @shift)
-    }
-
     invariant block == @layout.size
       or are_totals_of(totals, @layout[block], block * block_size, @shift)
 
     spec (section, start, middle) = (@layout[block], block * block_size, middle_of(block))
-    proof sections.section_of_block(@layout, block)
     proof halves_of_block(digits, section, start, @shift)
 
     proof totals_advance(@weights.half(2 * block), digits[..half_block], section, start, @shift)
@@ -170,7 +151,6 @@ pub simd fn Level.finish(edit self) {
       @shift,
     )
     @weights.add_to_totals(2 * block + 1, digits[half_block..], edit totals)
-    prove are_totals_of(totals, section, start + block_size, @shift)
     if digits[block_size - 1] == padding { totals.fill(0) }
   }
 }
@@ -187,15 +167,9 @@ inline fn row_parts(totals: Totals, digits: Digits) -> [RowPart; radix] {
   var parts = [RowPart { sum_to_middle: 0, bits: 0 }; radix], sum = 0
   for digit in 0..radix {
     invariant sum == totals[..digit].sum()
-    invariant every done in 0..digit {
-      parts[done].sum_to_middle == totals[..done + 1].sum()
-        and marks(parts[done].bits, digits, done)
-    }
 
-    prove sum + totals[digit] == totals[..digit + 1].sum()
     sum += totals[digit]
     bits = masks.bitmask_x32(k => i8(digits[k]) < i8(digit + 1))
-    prove marks(bits, digits, digit)
     parts[digit] = RowPart { sum_to_middle: sum, bits }
   }
 

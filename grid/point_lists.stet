@@ -117,7 +117,6 @@ pub fn PointLists.into_columns(take self) -> List<List<Entry>> {
   }
 
   @file_batch()
-  spec filed = @columns
   spec side = @columns.size
 
   var merged = List<List<Entry>>()
@@ -125,10 +124,6 @@ pub fn PointLists.into_columns(take self) -> List<List<Entry>> {
   for done, column in take @columns.take() {
     invariant merged.size == done and @row_weights.size == side
     invariant every weight in @row_weights { weight == 0 }
-    invariant every x, cells in merged { has_rows_in(cells, x, side) and is_highest_first(cells) }
-    invariant every x, cells in merged {
-      every y in 0..side { weight_at(cells, y) == weight_at(filed[x].entries, y) }
-    }
 
     merged.push(column.into_cells(edit @row_weights))
   }
@@ -189,14 +184,12 @@ fn Column.merge(edit self, edit row_weights: [Weight]) -> Size {
   for done, entry in @entries {
     invariant every y, weight in row_weights { weight == weight_at(given[..done], y) }
 
-    prove weight_at(given[..done + 1], entry.value) <= weight_at(given, entry.value)
     row_weights[entry.value] += entry.weight
   }
 
   // A row's first entry takes all of its weight, and so its later ones are dropped.
   var kept = 0
   for position in 0..@entries.size {
-    invariant 0 <= kept <= position and @entries.size == given.size
     invariant every at in position..given.size { @entries[at] == given[at] }
     invariant every at in 0..kept {
       any entry in given { entry.value == @entries[at].value }
@@ -232,6 +225,4 @@ proof fn point_is_filed(unfiled: [(Size, Entry)], done: Int, side: Int) {
           + if x == column and y == entry.value { entry.weight } else { 0 }
     }
   }
-
-  prove unfiled[done..] == [unfiled[done]] + unfiled[done + 1..]
 }

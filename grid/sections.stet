@@ -83,13 +83,6 @@ pub proof fn next_position(section: Section, position: Int, shift: Shift, digit:
       + if section.digit_at(position, shift) <= digit { section.weight_at(position) } else { 0 }
   claim section.count_to(position + 1, shift, digit)
     == section.count_to(position, shift, digit) + Int(section.digit_at(position, shift) == digit)
-
-  if section.start <= position < section.end() {
-    prove section.before(position + 1)
-      == section.before(position) + [section.entries[position - section.start]]
-  } else {
-    prove section.before(position + 1) == section.before(position)
-  }
 }
 
 pub proof fn next_digit(section: Section, position: Int, shift: Shift, digit: Int) {
@@ -157,8 +150,6 @@ pub proof fn section_of_block(layout: [Section], block: Int) {
       layout[block + 1].start == next
     }
   }
-
-  unfold is_layout(layout)
 }
 
 pub proof fn section_of_position(layout: [Section], section: Section, position: Int) {
@@ -167,6 +158,4 @@ pub proof fn section_of_position(layout: [Section], section: Section, position: 
     section.start <= position <= section.end()
 
   claim layout[position / block_size] == section and total_weight(section.entries) <= max_total
-
-  unfold is_layout(layout)
 }

@@ -96,20 +96,10 @@ pub fn Wavelet.add_section(edit self, edit entries: List<Entry>) -> Size {
   start = @lowest.end()
   var grouped = List<Entry>()
   for depth in 0..@upper.size {
-    invariant @upper.size == old @upper.size and total_weight(entries) <= max_total
-    invariant every at in depth..@upper.size { identical(@upper[at], (old @upper)[at]) }
     invariant if depth == 0 {
       entries == old entries
     } else {
       @upper[0].level.layout == with_section((old self).layout(), old entries)
-    }
-
-    invariant entries.size == old entries.size
-    invariant every at in 0..depth {
-      done = @upper[at].level
-      done.is_open()
-        and done.shift == (old @upper)[at].level.shift
-        and done.layout.size == @lowest.layout.size + entries.size / block_size + 1
     }
 
     invariant every at in 0..depth - 1 { @upper[at].next_layout == @upper[at + 1].level.layout }
@@ -131,19 +121,7 @@ pub fn Wavelet.finish(edit self) {
   claim @layout() == (old self).layout() and @digit_count() == (old self).digit_count()
   claim @is_finished()
 
-  for depth in 0..@upper.size {
-    invariant @upper.size == old @upper.size
-    invariant every at, was in old @upper {
-      upper = @upper[at]
-      upper.level.layout == was.level.layout
-        and upper.level.shift == was.level.shift
-        and upper.next_layout == was.next_layout
-        and if at < depth { upper.level.is_finished() } else { upper.level.is_open() }
-    }
-
-    @upper[depth].level.finish()
-  }
-
+  for edit upper in @upper { upper.level.finish() }
   @lowest.finish()
 }
 
@@ -189,6 +167,7 @@ fn group_by_digit(
 
   var next = group_starts(entries, start, shift)
   for at, entry in entries {
+    // Each group is filled up to its next place, and no entry that's placed is overwritten.
     invariant every digit in 0..radix { next[digit] == place_in(section, start + at, shift, digit) }
     invariant every done in 0..at {
       grouped.get(new_index(section, done, shift)) == entries[done]
@@ -196,9 +175,6 @@ fn group_by_digit(
 
     invariant places.size == first_block + (at + half_block - 1) / block_size
       and places[..first_block] == old places
-    invariant every block in first_block..places.size {
-      are_places_at(places[block], section, middle_of(block), shift)
-    }
 
     prove are_places_at(next, section, start + at, shift)
     if at % block_size == half_block { places.push(next) }
@@ -210,10 +186,7 @@ fn group_by_digit(
   }
 
   proof places_stop_at_end(section, middle_of(places.size), shift)
-  if entries.size % block_size <= half_block {
-    prove are_places_at(next, section, middle_of(places.size), shift)
-    places.push(next)
-  }
+  if entries.size % block_size <= half_block { places.push(next) }
 }
 
 // Returns where each digit's group starts in the next level.
@@ -221,13 +194,7 @@ inline fn group_starts(entries: [Entry], start: Size, shift: Shift) -> [Int; rad
   claim every digit in 0..radix { result[digit] == start + count_below(entries, shift, digit) }
 
   var starts = [0; radix], place: Int = start
-  for at, entry in entries {
-    invariant every digit in 0..radix {
-      starts[digit] == count_of_digit(entries[..at], shift, digit)
-    }
-
-    starts[digit_of(entry.value, shift)] += 1
-  }
+  for entry in entries { starts[digit_of(entry.value, shift)] += 1 }
 
   for digit in 0..radix {
     invariant place == start + count_below(entries, shift, digit)
@@ -240,7 +207,6 @@ inline fn group_starts(entries: [Entry], start: Size, shift: Shift) -> [Int; rad
         }
     }
 
-    proof next_group(entries, shift, digit)
     place += replace(edit starts[digit], place)
   }
 
@@ -325,7 +291,6 @@ inline fn UpperLevel.place_of(self, position: Size, digit: Digit) -> Size {
 
   proof sections.section_of_block(@level.layout, block)
   proof unfold are_places_at(@places[block], @level.layout[block], middle_of(block), @level.shift)
-  proof places_are_in_order(@level.layout[block], position, position, @level.shift, digit)
   @places[position / block_size][digit] + @level.count_from_middle(position, digit)
 }
 

@@ -172,8 +172,6 @@ inline fn sum_words(words: Words, chosen: u64) -> Int {
 
   var sum = 0
   for k in 0..half_block {
-    invariant sum == sum_by_bits(words, chosen, k)
-
     sum += if chosen & (u64(1) << k) != 0 { Int(words[k]) } else { 0 }
   }
 

@@ -12,32 +12,11 @@ spec fn are_valid(chunks: [Chunk], backup_count: Int) -> Bool {
   every chunk in chunks { is_valid(chunk, backup_count) }
 }
 
-proof fn totals_agree(points: [Point], chunks: [Chunk]) {
-  require are_points_of(points, chunks)
-
-  claim grid_weight(points) == total_size(chunks)
-
-  if chunks.size > 0 {
-    totals_agree(points[..points.size - 1], chunks[..chunks.size - 1])
-  }
-}
-
 proof fn part_is_no_larger(chunks: [Chunk], done: Int, backup_count: Int) {
   require 0 <= done < chunks.size
 
   claim if are_valid(chunks, backup_count) {
     total_size(chunks[..done]) + chunks[done].size <= total_size(chunks)
-  }
-}
-
-proof fn one_run_frees(chunk: Chunk, run: Run) {
-  require chunk.first <= chunk.last
-
-  claim is_freed(chunk, [run]) == (run.first <= chunk.first and chunk.last <= run.last)
-
-  unfold is_freed(chunk, [run])
-  prove if is_freed(chunk, [run]) {
-    runs.covers([run], chunk.first) and runs.covers([run], chunk.last)
   }
 }
 
@@ -48,18 +27,6 @@ proof fn run_is_corner(points: [Point], chunks: [Chunk], backup_count: Int, run:
 
   if chunks.last() is some(chunk) {
     run_is_corner(points[..points.size - 1], chunks[..chunks.size - 1], backup_count, run)
-    one_run_frees(chunk, run)
-  }
-}
-
-proof fn runs_are_rectangle(points: [Point], chunks: [Chunk], firsts: Run, lasts: Run) {
-  require are_points_of(points, chunks)
-
-  claim bytes_within(chunks, firsts, lasts)
-    == rectangle_weight(points, firsts.first, firsts.last + 1, lasts.first, lasts.last + 1)
-
-  if chunks.size > 0 {
-    runs_are_rectangle(points[..points.size - 1], chunks[..chunks.size - 1], firsts, lasts)
   }
 }
 
@@ -67,11 +34,6 @@ proof fn nothing_is_freed(chunks: [Chunk], backup_count: Int) {
   require are_valid(chunks, backup_count)
 
   claim freed_bytes(chunks, []) == 0
-
-  prove every chunk in chunks { not is_freed(chunk, []) } by {
-    unfold is_freed(chunk, [])
-    prove not runs.covers([], chunk.first)
-  }
 }
 
 // A kept backup lies just before the next run, so no chunk is freed partly by it.
@@ -81,16 +43,6 @@ proof fn one_side_frees(chunk: Chunk, joined: [Run], done: Int) {
   require chunk.first <= chunk.last, 0 <= done < joined.size, runs.are_apart(joined)
 
   claim Int(is_freed(chunk, both)) == Int(is_freed(chunk, earlier)) + Int(is_freed(chunk, [run]))
-
-  one_run_frees(chunk, run)
-  unfold is_freed(chunk, both)
-  unfold is_freed(chunk, earlier)
-  prove every backup in chunk.first..=chunk.last {
-    runs.covers(both, backup) == (runs.covers(earlier, backup) or run.first <= backup <= run.last)
-  }
-
-  prove not runs.covers(both, run.first - 1)
-  prove if runs.covers(earlier, chunk.last) { chunk.last < run.first - 1 }
 }
 
 proof fn apart_runs_add_up(chunks: [Chunk], backup_count: Int, joined: [Run], done: Int) {
@@ -116,7 +68,6 @@ proof fn more_never_frees_less(chunks: [Chunk], backup_count: Int, fewer: [Run],
 
   if chunks.last() is some(chunk) {
     more_never_frees_less(chunks[..chunks.size - 1], backup_count, fewer, more)
-    prove if is_freed(chunk, fewer) { is_freed(chunk, more) }
   }
 }
 

@@ -52,29 +52,6 @@ proof fn row_is_still_answered(
     samples.is_prefix_of(more_samples)
 
   claim answers_row(band, more_samples, with_section(layout, entries), band_bits, points, y)
-
-  unfold answers_row(band, samples, layout, band_bits, points, y)
-  prove every x in 0..=y {
-    answers_corner(
-      samples[band.first_sample + x],
-      band.start,
-      with_section(layout, entries),
-      band_bits,
-      points,
-      x,
-      y,
-    )
-  } by {
-    unfold answers_corner(
-      samples[band.first_sample + x],
-      band.start,
-      layout,
-      band_bits,
-      points,
-      x,
-      y,
-    )
-  }
 }
 
 proof fn column_is_sampled(
@@ -99,33 +76,10 @@ proof fn column_is_sampled(
   claim every y in first_row..end {
     agree_above(own, y, band_bits) and earlier + weight_up_to(own, y) == corner_weight(points, x, y)
   }
-
-  unfold is_band(entries[..column.end], points, x, first_row, end)
-}
-
-proof fn rows_of_band(band: Size, band_bits: Shift) {
-  claim (band + 1) << band_bits == (band << band_bits) + (1 << band_bits)
-  claim every y in (band << band_bits)..((band + 1) << band_bits) { y >> band_bits == band }
 }
 
 proof fn corner_is_empty(points: [Point], side: Int, x: Int, y: Int) {
   require are_in_grid(points, side)
 
   claim if x > y { corner_weight(points, x, y) == 0 }
-}
-
-proof fn corners_make_rectangle(
-  points: [Point],
-  x_start: Int,
-  x_end: Int,
-  y_start: Int,
-  y_end: Int,
-) {
-  require x_start <= x_end, y_start <= y_end
-
-  claim rectangle_weight(points, x_start, x_end, y_start, y_end)
-    == corner_weight(points, x_start, y_end - 1)
-      - corner_weight(points, x_end, y_end - 1)
-      - corner_weight(points, x_start, y_start - 1)
-      + corner_weight(points, x_end, y_start - 1)
 }

@@ -93,12 +93,10 @@ proof fn digit_adds_up(
     == digit_total(section, start + count, shift, digit)
 
   unfold are_weights_of(half, section, start)
-  unfold are_digits_of(digits, section, start, shift)
   if count > 0 {
     digit_adds_up(half, digits, section, start, shift, digit, count - 1)
     if digit < radix {
       sections.next_position(section, start + count - 1, shift, digit)
-      sections.next_position(section, start + count - 1, shift, digit - 1)
     }
   }
 }
@@ -117,10 +115,6 @@ proof fn totals_advance(
 
   claim half_adds_up(half, digits, section, start, shift)
 
-  prove every digit in 0..radix { digit_total(section, start, shift, digit) >= 0 } by {
-    sections.next_digit(section, start, shift, digit)
-  }
-
   prove every digit in 0..padding + 1 {
     digit_total(section, start, shift, digit) + sum_by_digit(half, digits, digit, half_block)
       == digit_total(section, start + half_block, shift, digit)
@@ -135,8 +129,6 @@ proof fn halves_of_block(digits: Digits, section: Section, start: Int, shift: Sh
   claim are_digits_of(digits[..half_block], section, start, shift)
   claim are_digits_of(digits[half_block..], section, start + half_block, shift)
   claim (digits[block_size - 1] == padding) == (section.end() < start + block_size)
-
-  unfold are_digits_of(digits, section, start, shift)
 }
 
 proof fn totals_make_samples(totals: Totals, section: Section, position: Int, shift: Shift) {
@@ -144,10 +136,6 @@ proof fn totals_make_samples(totals: Totals, section: Section, position: Int, sh
 
   claim every digit in 0..radix {
     totals[..digit + 1].sum() == section.sum_to(position, shift, digit)
-  }
-
-  prove every count in 0..radix + 1 {
-    totals[..count].sum() == section.sum_to(position, shift, count - 1)
   }
 }
 
@@ -165,31 +153,6 @@ proof fn parts_make_rows(
   }
 
   claim are_rows_of(parts, section, start, shift)
-}
-
-spec fn is_toward_middle(position: Size, k: Int) -> Bool {
-  offset = position % block_size
-  min(offset, half_block) <= k < max(offset, half_block)
-}
-
-proof fn masked_bit(bits: u32, position: Size, k: Int) {
-  require 0 <= k < block_size
-
-  claim has_bit(u64(bits) & toward_middle(position), k)
-    == (has_bit(bits, k) and is_toward_middle(position, k)) by bits
-}
-
-proof fn shifted_bit(bits: u64, position: Size, k: Int) {
-  require 0 <= k < half_block
-
-  claim has_bit(bits >> (position & half_block), k)
-    == has_bit(bits, if position % block_size < half_block { k } else { k + half_block }) by bits
-}
-
-proof fn differing_bit(bits: u32, other: u32, k: Int) {
-  require 0 <= k < block_size
-
-  claim has_bit(bits ^ other, k) == (has_bit(bits, k) != has_bit(other, k)) by bits
 }
 
 // If the chosen bits are a row's from `from` to `to`, they pick out the growth of its sum.
@@ -216,7 +179,6 @@ proof fn chosen_add_up(
     == section.sum_to(start + max(from, min(count, to)), shift, digit)
       - section.sum_to(start + from, shift, digit)
 
-  unfold are_weights_of(half, section, start)
   if count > 0 {
     chosen_add_up(half, chosen, section, start, shift, digit, from, to, count - 1)
     sections.next_position(section, start + count - 1, shift, digit)
@@ -242,21 +204,10 @@ proof fn sum_from_middle(level: Level, position: Size, digit: Digit, chosen: u64
       part.sum_to_middle + between
     }
 
-  sections.section_of_block(level.layout, block)
-  unfold are_rows_of(level.rows[block], section, block * block_size, level.shift)
-  prove half / 2 == block
   offset = position % block_size
   skipped = if offset < half_block { 0 } else { half_block }
   from = min(offset, half_block) - skipped
   to = max(offset, half_block) - skipped
-  prove half * half_block == block * block_size + skipped
-  prove every k in 0..half_block {
-    has_bit(chosen, k)
-      == (from <= k < to and section.digit_at(half * half_block + k, level.shift) <= digit)
-  } by {
-    shifted_bit(u64(part.bits) & toward_middle(position), position, k)
-    masked_bit(part.bits, position, k + skipped)
-  }
 
   chosen_add_up(
     level.weights.half(half),
@@ -309,8 +260,6 @@ proof fn ones_add_up(
     ones_add_up(bits, section, start, shift, digit, from, to, count - 1)
     one_more_bit(bits, count - 1)
     sections.next_position(section, start + count - 1, shift, digit)
-  } else {
-    prove ones_below(bits, 0) == 0
   }
 }
 
@@ -327,19 +276,8 @@ proof fn ones_from_middle(level: Level, position: Size, digit: Digit, between: u
 
   claim between.count_ones() == if position % block_size < half_block { -count } else { count }
 
-  unfold are_rows_of(parts, section, block * block_size, level.shift)
-  zero_has_no_bits()
   from = min(position % block_size, half_block)
   to = max(position % block_size, half_block)
-  prove every k in 0..block_size {
-    has_bit(between, k)
-      == (from <= k < to and section.digit_at(block * block_size + k, level.shift) == digit)
-  } by {
-    masked_bit(parts[digit].bits ^ lower, position, k)
-    differing_bit(parts[digit].bits, lower, k)
-  }
 
   ones_add_up(between, section, block * block_size, level.shift, digit, from, to, block_size)
-  prove between & 0xffff_ffff == between
-  prove ones_below(between, block_size) == between.count_ones()
 }

@@ -43,10 +43,6 @@ proof fn rows_add_up(entries: [Entry], points: [Point], x: Int, start: Int, last
   if last >= start {
     rows_add_up(entries, points, x, start, last - 1)
     prove weight_up_to(entries, last) == weight_up_to(entries, last - 1) + weight_at(entries, last)
-    prove corner_weight(points, x, last)
-      == corner_weight(points, x, last - 1) + row_weight(points, x, last)
-  } else {
-    prove weight_up_to(entries, last) == 0
   }
 }
 
@@ -60,8 +56,6 @@ proof fn rows_make_band(entries: [Entry], points: [Point], x: Int, start: Int, e
   } by {
     rows_add_up(entries, points, x, start, y)
   }
-
-  prove total_weight(entries) == weight_up_to(entries, end - 1)
 }
 
 proof fn column_fits(column: [Entry], points: [Point], x: Int, start: Int, end: Int) {
@@ -71,13 +65,6 @@ proof fn column_fits(column: [Entry], points: [Point], x: Int, start: Int, end: 
   claim total_weight(column) <= grid_weight(points)
 
   rows_add_up(column, points, x, start, end - 1)
-  prove total_weight(column) == weight_up_to(column, end - 1)
-}
-
-proof fn nothing_is_past_diagonal(points: [Point], side: Int, x: Int, y: Int) {
-  require are_in_grid(points, side), y < x
-
-  claim row_weight(points, x, y) == 0 and cell_weight(points, x, y) == 0
 }
 
 proof fn column_is_added(
@@ -120,13 +107,6 @@ proof fn cell_is_moved(
   claim total_weight(left + [cell]) == total_weight(left) + cell.weight
 
   prove column[left.size] == cell
-  prove every y: Int {
-    weight_at(pieces, y) == if y == cell.value { cell.weight } else { 0 }
-  }
-
-  prove every y: Int {
-    weight_at(left + [cell], y) == weight_at(left, y) + weight_at(pieces, y)
-  }
 }
 
 proof fn column_is_taken(
@@ -155,12 +135,4 @@ proof fn column_is_taken(
   }
 
   claim is_rest_of_column(left, row_starts, counters, points, x, end, side)
-
-  unfold is_rest_of_column(column, row_starts, counters, points, x, max(x, start), side)
-  prove every y in start..x { cell_weight(points, x, y) == 0 and weight_at(column, y) == 0 } by {
-    nothing_is_past_diagonal(points, side, x, y)
-  }
-
-  prove every y in start..end { weight_at(left, y) == 0 }
-  prove every y in end..side { weight_at(listed, y) == 0 }
 }

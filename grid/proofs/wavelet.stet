@@ -68,10 +68,6 @@ proof fn places_are_in_order(section: Section, from: Int, to: Int, shift: Shift,
   claim place_in(section, from, shift, digit) <= place_in(section, to, shift, digit)
   claim place_in(section, to, shift, digit)
     <= section.start + count_below(section.entries, shift, digit + 1)
-
-  next_group(section.entries, shift, digit)
-  unfold section.count_to(from, shift, digit)
-  unfold section.count_to(to, shift, digit)
 }
 
 proof fn places_stop_at_end(section: Section, position: Int, shift: Shift) {
@@ -90,15 +86,11 @@ proof fn new_indexes_differ(section: Section, earlier: Int, at: Int, shift: Shif
   (from, to) = (section.start + earlier, section.start + at)
   (digit, other) =
     (digit_of(section.entries[earlier].value, shift), digit_of(section.entries[at].value, shift))
-  sections.next_position(section, from, shift, digit)
   sections.next_position(section, to, shift, other)
   places_are_in_order(section, from, from + 1, shift, digit)
   places_are_in_order(section, from + 1, to, shift, digit)
   places_are_in_order(section, to, to + 1, shift, other)
   groups_are_in_order(section.entries, shift, digit + 1, other)
-  groups_are_in_order(section.entries, shift, other + 1, digit)
-  unfold new_index(section, earlier, shift)
-  unfold new_index(section, at, shift)
 }
 
 // An entry takes the next place in its digit's group, which no earlier entry has taken.
@@ -119,13 +111,9 @@ proof fn entry_is_placed(section: Section, at: Int, shift: Shift) {
   claim every digit in 0..radix {
     section.count_to(position + 1, shift, digit)
       == section.count_to(position, shift, digit) + Int(digit == own)
-  } by {
-    sections.next_position(section, position, shift, digit)
   }
 
-  sections.next_position(section, position, shift, own)
   places_are_in_order(section, position, position + 1, shift, own)
-  unfold new_index(section, at, shift)
 }
 
 // A range's entries that have one digit are a range of the next level.
@@ -150,16 +138,8 @@ proof fn range_is_grouped(
   unfold is_grouping_of(below, section, shift)
   places_are_in_order(section, from, to, shift, digit)
   if from < to {
-    at = to - 1 - section.start
-    entry = section.entries[at]
     range_is_grouped(below, section, shift, from, to - 1, digit)
     sections.next_position(section, to - 1, shift, digit)
-    unfold new_index(section, at, shift)
-    prove between(section, from, to) == between(section, from, to - 1) + [entry]
-    if digit_of(entry.value, shift) == digit {
-      prove below.entries[new_to - 1 - below.start] == entry
-      prove between(below, new_from, new_to) == between(below, new_from, new_to - 1) + [entry]
-    }
   }
 }
 
@@ -183,15 +163,10 @@ proof fn groups_keep_weight(below: Section, section: Section, shift: Shift, coun
 
   if count > 0 {
     digit = count - 1
-    start = count_below(section.entries, shift, digit)
     groups_keep_weight(below, section, shift, digit)
     range_is_grouped(below, section, shift, section.start, section.end(), digit)
     next_group(section.entries, shift, digit)
     digit_adds_weight(section.entries, shift, digit)
-    prove section.count_to(section.end(), shift, digit) == end - start
-    prove below.entries[start..end] == with_digit(section.entries, shift, digit)
-    prove total_weight(below.entries[..end])
-      == total_weight(below.entries[..start]) + total_weight(below.entries[start..end])
   }
 }
 
@@ -201,7 +176,6 @@ proof fn grouping_keeps_weight(below: Section, section: Section, shift: Shift) {
   claim total_weight(below.entries) == total_weight(section.entries)
 
   groups_keep_weight(below, section, shift, radix)
-  prove weight_of_digits(section.entries, shift, radix - 1) == total_weight(section.entries)
 }
 
 // Between two numbers whose higher digits agree, this digit decides, or else it agrees too.
@@ -236,9 +210,6 @@ proof fn sums_differ_by_range(section: Section, from: Int, to: Int, shift: Shift
 
   claim section.sum_to(to, shift, digit) - section.sum_to(from, shift, digit)
     == weight_of_digits(between(section, from, to), shift, digit)
-
-  unfold section.sum_to(to, shift, digit)
-  unfold section.sum_to(from, shift, digit)
 }
 
 proof fn upper_step(
@@ -281,8 +252,6 @@ proof fn lowest_step(layout: [Section], section: Section, from: Int, to: Int, li
     == section.sum_to(to, 0, digit) - section.sum_to(from, 0, digit)
 
   sections.section_of_position(layout, section, from)
-  sections.section_of_position(layout, section, to)
-  sums_differ_by_range(section, from, to, 0, digit)
   last_digit_decides(between(section, from, to), limit)
 }
 
@@ -290,12 +259,6 @@ proof fn last_digit_decides(entries: [Entry], limit: Size) {
   require agree_above(entries, limit, digit_bits)
 
   claim weight_up_to(entries, limit) == weight_of_digits(entries, 0, digit_of(limit, 0))
-
-  prove every entry in entries {
-    (entry.value <= limit) == (digit_of(entry.value, 0) <= digit_of(limit, 0))
-  } by {
-    digit_decides(entry.value, limit, 0)
-  }
 }
 
 proof fn range_fits(layout: [Section], section: Section, end: Int, limit: Size) {
@@ -305,5 +268,4 @@ proof fn range_fits(layout: [Section], section: Section, end: Int, limit: Size) 
   claim weight_up_to(section.before(end), limit) <= max_total
 
   sections.section_of_position(layout, section, end)
-  prove total_weight(section.before(end)) <= total_weight(section.entries)
 }
