@@ -155,6 +155,8 @@ pub fn Forecaster.new(backup_count: Size, chunks: [Chunk]) -> Forecaster fails I
     result.chunks == chunks and result.backup_count == backup_count
   }
 
+  claim terminates
+
   var builder = Builder.new(backup_count)
   for done, chunk in chunks {
     proof part_is_no_larger(chunks, done, backup_count)
@@ -172,7 +174,7 @@ pub fn Forecaster.freed_by(self, run: Run) -> Int fails Invalid {
   claim terminates
 
   check_run(run, @backup_count)
-  @price(run)
+  @price(run.first, run.last)
 }
 
 // Returns the bytes that deleting all of the runs would free. They may touch, overlap or repeat,
@@ -259,13 +261,13 @@ pub fn Forecaster.suggest(self, wanted: Int, protected: [Int]) -> Suggestion fai
 pub fn Forecaster.memory_bytes(self) -> Int { @grid.memory_bytes() }
 
 // freed_by, for a run that's known to be valid.
-simd fn Forecaster.price(self, run: Run) -> Int {
-  proved require 0 <= run.first <= run.last < @backup_count
+simd fn Forecaster.price(self, first: Size, last: Size) -> Int {
+  proved require first <= last < @backup_count
 
-  claim result == freed_bytes(@chunks, [run])
+  claim result == freed_bytes(@chunks, [Run { first, last }])
 
-  proof run_is_corner(@grid.points, @chunks, @backup_count, run)
-  @grid.corner(run.first, run.last)
+  proof run_is_corner(@grid.points, @chunks, @backup_count, Run { first, last })
+  @grid.corner(first, last)
 }
 
 // Whether the run exists, and frees the wanted amount.
@@ -275,7 +277,7 @@ inline fn Forecaster.frees_at_least(self, wanted: Int, run: Run) -> Bool {
   claim result
     == (0 <= run.first <= run.last < @backup_count and freed_bytes(@chunks, [run]) >= wanted)
 
-  0 <= run.first <= run.last < @backup_count and @price(run) >= wanted
+  0 <= run.first <= run.last < @backup_count and @price(run.first, run.last) >= wanted
 }
 
 // Returns whether each backup is one of those chosen.

@@ -72,17 +72,16 @@ fn Grid.unfinished(take points: Tally) -> Grid {
   grid.samples.reserve_exact(Int(sample_count(side, band_bits)))
 
   var rows = Rows {}, earlier_weights = List.filled(side, 0)
-  while cells.rows_taken < side {
-    decreases side - cells.rows_taken
-    invariant grid.rows_added == cells.rows_taken
-      and cells.rows_taken == min(grid.bands.size << band_bits, side)
+  for first_row in 0..side by band_height {
+    invariant grid.rows_added == first_row and cells.rows_taken == first_row
+    invariant first_row == grid.bands.size << band_bits
 
     // Each column's earlier weight is its corner just above the next band.
     invariant every x, weight in earlier_weights {
-      weight == corner_weight(added, x, cells.rows_taken - 1)
+      weight == corner_weight(added, x, first_row - 1)
     }
 
-    cells.take_rows(min(cells.rows_taken + band_height, side), edit rows)
+    cells.take_rows(min(first_row + band_height, side), edit rows)
     grid.add_band(edit rows, edit earlier_weights)
   }
 
