@@ -74,15 +74,37 @@ In bench/main.stet the spans are spread over the whole grid, which is harder. It
 To repeat a row: `stet build bench/main.stet -o tmp/bench && tmp/bench 365 10000000`.
 
 ## What's proved
-These hold for every call that returns.
+These hold for any chunks and any questions, as long as memory doesn't run out. `stet prove --list-claims` lists the claims.
+
+Prices and totals:
+- A forecaster answers for exactly the chunks and the number of backups that `Forecaster.new` was given, or that its builder accepted.
+- `freed_by` and `freed_by_all` give the exact total of the chunks whose every backup is deleted, and count each of those once, however the runs touch, overlap or repeat.
+- `bytes_in` gives the exact total of the chunks that begin in one run and end in the other, and `total_bytes` that of all the chunks.
+- A price plus the bytes that any one surviving backup holds is never more than `total_bytes`, and deleting every backup frees all of `total_bytes` (proved.stet).
+
+Suggestions:
 - A suggested run never includes a protected backup.
-- A suggested run is made of backups that exist, and `freed_by` prices it at the wanted amount or more.
-- Provided that adding older or newer backups to a run never lowers its price: if something is wanted and any unprotected run is priced high enough, a run is suggested, and no such run is shorter, or as short and older.
+- It's made of backups that exist, and really frees the wanted amount or more.
+- If something is wanted and any unprotected run frees that much, a run is suggested, and no such run is shorter, or as short and older.
 - The answer is `:not_needed` exactly when the wanted amount is 0 or less.
-- Joining the runs of a deletion keeps exactly the same backups, and leaves no two runs that touch or overlap.
-- `add`, `freed_by`, `freed_by_all`, `bytes_in` and `suggest` fail for exactly the invalid input listed above, and a refused chunk leaves its builder as it was.
+
+Failures and panics:
+- `Forecaster.new`, `add`, `freed_by`, `freed_by_all`, `bytes_in` and `suggest` fail for exactly the invalid input listed above, and a refused chunk leaves its builder as it was.
+- `freed_by`, `freed_by_all`, `bytes_in` and `suggest` always end, and never panic. `Forecaster.new` always ends too.
+- No index, sum or conversion in the package can panic, apart from those under "What's checked at run time".
+
+The claims are stated as plain sums over the chunks, at the top of forecaster.stet. They're proved of the tuned code itself, through the counters, their queue and spills, the cut cells, the root and the levels. Each layer in grid/ says what it needs in a `proved require`, such as that a total fits in an Int or that a level is finished, and its callers have to prove that. Most lemmas are in the two proofs/ folders. The proofs rely on the claims of Stet's standard library.
+
+They can't tell whether the chunks that you give are true of your backups. A chunk that's given twice counts twice.
+
+## What's checked at run time
+`stet add` reports three guards and one `panic`, all in building. The guards are on counts of chunks and entries, which would take about 2^63 chunks to overflow. The panic is for a forecaster of over 2^56 entries.
+
+Nothing limits `backup_count`, so one that's too large for the machine runs out of memory in `new`.
 
 ## What's only tested
-That prices and totals are exact is only tested, and so is the proviso above, which follows from it. The tests compare each layer of grid/ with plain sums, and the whole package with a model that looks at every chunk and tries every run (tests/model.tests). test/ten_years.stet checks all 6.7 million runs of 3,650 backups, and test/many_chunks.stet checks crowded and sparse histories of up to 4 million chunks.
+- `memory_bytes()`, against sizes that were worked out by hand and against the runtime's own estimate. It gives the tables' size in an optimized build. They're up to a fifth larger in a test.
+- Which `Invalid` a refused call fails with, and its message.
+- The choices that affect only speed and memory: when a table is made, when a heavy cell is cut, and how tall a band is. The times and memory above are measured or reasoned, and not proved.
 
-Indexes and arithmetic are checked at run time wherever the compiler hasn't proved them safe.
+The tests also check what's proved, in case a claim says the wrong thing. They compare each layer of grid/ with plain sums, and the whole package with a model that looks at every chunk and tries every run (tests/model.tests). test/ten_years.stet checks all 6.7 million runs of 3,650 backups, and test/many_chunks.stet checks crowded and sparse histories of up to 4 million chunks.
