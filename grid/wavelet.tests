@@ -8,7 +8,7 @@ type Built { wavelet: Wavelet, start: Size }
 
 // The entries are put after another section, which mustn't affect them.
 fn Built.new(entries: [Entry], max_limit: Size) -> Built {
-  proved require total_weight(entries) <= max_total
+  require entries.sum(entry => i128(entry.weight)) <= max_total
 
   var wavelet = Wavelet.new(u64(max_limit).bit_width().ceil_div(digit_bits), 0, 0)
   var other = entries.reversed(), own = copy entries
