@@ -47,3 +47,9 @@ test "a year with a megabyte in every possible span takes under 20 bytes a span"
   chunks = in_every_span(365, 1 << 20)
   expect Forecaster.new(365, chunks).memory_bytes() < 20 * chunks.size
 }
+
+test "a span takes no more room for having its bytes in several chunks" {
+  whole = Forecaster.new(32, in_every_span(32, 15_000_000_000))
+  fifths = List.filled(5, in_every_span(32, 3_000_000_000)).join([])
+  expect Forecaster.new(32, fifths).memory_bytes() == whole.memory_bytes()
+}
