@@ -35,6 +35,23 @@ test "each cell gets its points' weight, on both sides of a counter's limit" (se
   expect weights_of(tally, 1 + rng.below(20)) == expected
 }
 
+test "a cell has only the entries that its total needs, however its points arrived" (seed: u64) {
+  var rng = random.new(seed)
+  (side, max_weight) = (1 + rng.below(1 << rng.below(8)), [3, 1 << 32, 1 << 34][rng.below(3)])
+  var tally = Tally.new(side), totals = Map<(Int, Int), Int>()
+  for _ in 0..rng.below(300) {
+    y = rng.below(side)
+    (x, weight) = (rng.below(y + 1), rng.below(max_weight))
+    tally.add(x, y, weight)
+    totals.get_or_insert((x, y), 0) += weight
+  }
+
+  var cells = tally.finish(), rows = Rows {}
+  cells.take_rows(side, edit rows)
+  expect rows.entries.size == totals.values().sum(total => total.ceil_div(cells.max_weight))
+  expect rows.entries.size == cells.entry_count and rows.entries.size <= totals.size * 5 / 4
+}
+
 test "a table is made only once the points pay for it" {
   var small = Tally.new(365), large = Tally.new(max_small_side + 1)
   for n in 0..200_000 {
