@@ -2,7 +2,7 @@
 
 part of tally
 
-// The cells that have any weight. A cell's weight may be spread over several entries.
+// The cells that have any weight. Each gets one entry, or several if it's over max_weight.
 pub type Cells {
   pub readonly entry_count: Size,
   max_weight: Int where it > 0,
@@ -70,6 +70,10 @@ fn Cells.new(
 
   claim result.points == points and result.side() == columns.size and result.rows_taken == 0
 
+  if not counters.is_empty() {
+    absorb_counters(edit columns, row_starts, edit counters, points)
+  }
+
   var whole_count = i128(count_used(counters)), extra_pieces = i128(0)
   for column in columns {
     whole_count += column.size
@@ -89,6 +93,57 @@ fn Cells.new(
     row_starts,
     counters,
     points,
+  }
+}
+
+// Moves each listed cell's counter into its entry, so that no cell is stored twice.
+fn absorb_counters(
+  edit columns: [List<Entry>],
+  row_starts: [Size],
+  edit counters: [u32],
+  points: ProofOnly<List<Point>>,
+) {
+  spec side = columns.size
+  proved require are_in_grid(points, side),
+    is_table(row_starts, counters.size, side),
+    counters.size > 0
+  proved require every x, column in columns {
+    is_rest_of_column(column, row_starts, counters, points, x, x, side)
+  }
+
+  claim every x, column in columns {
+    is_rest_of_column(column, row_starts, counters, points, x, x, side)
+  }
+
+  for x in 0..columns.size {
+    invariant every at, column in columns {
+      is_rest_of_column(column, row_starts, counters, points, at, at, side)
+    }
+
+    absorb_column(edit columns[x], x, row_starts, edit counters)
+  }
+}
+
+inline fn absorb_column(edit column: [Entry], x: Size, row_starts: [Size], edit counters: [u32]) {
+  proved require is_table(row_starts, counters.size, row_starts.size),
+    has_rows_in(column, x, row_starts.size)
+  proved require every y in x..row_starts.size {
+    weight_at(column, y) + counters[row_starts[y] + x] <= max_total
+  }
+
+  claim every at, entry in column { entry.value == (old column)[at].value }
+  claim every y, start in row_starts {
+    every other in 0..=y {
+      (old counters)[start + other] - counters[start + other]
+        == if other == x { weight_at(column, y) - weight_at(old column, y) } else { 0 }
+    }
+  }
+
+  for edit entry in column {
+    // A page of the table takes no memory until it's written to, so an unused counter is left
+    // alone.
+    edit counter = counters[row_starts[entry.value] + x]
+    if counter != 0 { entry.weight += replace(edit counter, 0) }
   }
 }
 
