@@ -18,3 +18,4 @@
 - A chunk of 0 bytes is accepted, and so is a history with no chunks or no backups.
 - Chunks have no identity, so two with the same size and span both count.
 - Protecting a backup that doesn't exist is refused even when nothing is wanted, since the caller's numbering is probably wrong.
+- If a call's input has several faults, its failure names one of them.

@@ -66,6 +66,31 @@ pub spec fn is_valid(chunk: Chunk, backup_count: Int) -> Bool {
 
 pub spec fn total_size(chunks: [Chunk]) -> Int { chunks.sum(chunk => chunk.size) }
 
+// Whether the failure says something that's really wrong with the run.
+pub spec fn is_fault_of_run(problem: Invalid, run: Run, backup_count: Int) -> Bool {
+  match problem {
+    :no_such_backup(backup) =>
+      (backup == run.first or backup == run.last) and not (0 <= backup < backup_count)
+    :reversed(named) => named == run and run.first > run.last
+    :negative_size(_) | :too_many_bytes => false
+  }
+}
+
+// The same for a chunk that comes after the earlier ones.
+pub spec fn is_fault_of_chunk(
+  problem: Invalid,
+  chunk: Chunk,
+  earlier: [Chunk],
+  backup_count: Int,
+) -> Bool {
+  match problem {
+    :no_such_backup(_) | :reversed(_) =>
+      is_fault_of_run(problem, Run { first: chunk.first, last: chunk.last }, backup_count)
+    :negative_size(size) => size == chunk.size and size < 0
+    :too_many_bytes => total_size(earlier) + chunk.size > Int.max_value()
+  }
+}
+
 // Takes chunks one at a time, in any order, so that they needn't all fit in memory.
 pub type Builder {
   total_bytes: Int,
@@ -92,6 +117,7 @@ pub fn Builder.new(backup_count: Size) -> Builder {
 // Add each stored chunk once, however many backups hold it. A chunk that's refused changes nothing.
 pub inline fn Builder.add(edit self, chunk: Chunk) fails Invalid {
   claim succeeds == (old self).has_room_for(chunk)
+  claim if fails problem { is_fault_of_chunk(problem, chunk, @chunks, @backup_count()) }
   claim if succeeds {
     @chunks == old @chunks + [chunk] and @backup_count() == (old self).backup_count()
   } else {
@@ -155,6 +181,12 @@ pub fn Forecaster.new(backup_count: Size, chunks: [Chunk]) -> Forecaster fails I
     result.chunks == chunks and result.backup_count == backup_count
   }
 
+  claim if fails problem {
+    any at, chunk in chunks {
+      is_fault_of_chunk(problem, chunk, chunks[..at], backup_count)
+    }
+  }
+
   claim terminates
 
   var builder = Builder.new(backup_count)
@@ -169,6 +201,7 @@ pub fn Forecaster.new(backup_count: Size, chunks: [Chunk]) -> Forecaster fails I
 // Returns the bytes that deleting the run would free.
 pub fn Forecaster.freed_by(self, run: Run) -> Int fails Invalid {
   claim succeeds == (0 <= run.first <= run.last < @backup_count)
+  claim if fails problem { is_fault_of_run(problem, run, @backup_count) }
   claim if succeeds { result == freed_bytes(@chunks, [run]) }
   claim never panics
   claim terminates
@@ -181,6 +214,10 @@ pub fn Forecaster.freed_by(self, run: Run) -> Int fails Invalid {
 // and be in any order.
 pub simd fn Forecaster.freed_by_all(self, deleted: [Run]) -> Int fails Invalid {
   claim succeeds == every run in deleted { 0 <= run.first <= run.last < @backup_count }
+  claim if fails problem {
+    deleted.any(run => is_fault_of_run(problem, run, @backup_count))
+  }
+
   claim if succeeds { result == freed_bytes(@chunks, deleted) }
   claim never panics
   claim terminates
@@ -210,6 +247,10 @@ pub simd fn Forecaster.freed_by_all(self, deleted: [Run]) -> Int fails Invalid {
 pub fn Forecaster.bytes_in(self, firsts: Run, lasts: Run) -> Int fails Invalid {
   claim succeeds == every run in [firsts, lasts] { 0 <= run.first <= run.last < @backup_count }
   claim if succeeds { result == bytes_within(@chunks, firsts, lasts) }
+  claim if fails problem {
+    any run in [firsts, lasts] { is_fault_of_run(problem, run, @backup_count) }
+  }
+
   claim never panics
   claim terminates
 
@@ -223,6 +264,12 @@ pub fn Forecaster.bytes_in(self, firsts: Run, lasts: Run) -> Int fails Invalid {
 pub fn Forecaster.suggest(self, wanted: Int, protected: [Int]) -> Suggestion fails Invalid {
   claim succeeds == every backup in protected { 0 <= backup < @backup_count }
   claim if succeeds { (result is :not_needed) == (wanted <= 0) }
+  claim if fails problem {
+    problem is :no_such_backup(backup)
+      and protected.has(backup)
+      and not (0 <= backup < @backup_count)
+  }
+
   claim never panics
   claim terminates
 
