@@ -288,7 +288,9 @@ pub fn Forecaster.suggest(self, wanted: Int, protected: [Int]) -> Suggestion fai
       every first in 0..=last {
         if freed_bytes(@chunks, [Run { first, last }]) >= wanted
             and every backup in protected { backup < first or backup > last } {
-          result is :delete(run) and search.is_no_worse(run, first, last)
+          result is :delete(run)
+            and (run.last - run.first < last - first
+              or (run.last - run.first == last - first and run.first <= first))
         }
       }
     }

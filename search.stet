@@ -161,7 +161,7 @@ spec fn may_delete(is_protected: [Bool], first: Int, last: Int) -> Bool {
 }
 
 // Whether the run is shorter than first..=last, or as short and at least as old.
-pub spec fn is_no_worse(run: Run, first: Int, last: Int) -> Bool {
+spec fn is_no_worse(run: Run, first: Int, last: Int) -> Bool {
   run.last - run.first < last - first
     or (run.last - run.first == last - first and run.first <= first)
 }
