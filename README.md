@@ -91,7 +91,8 @@ Suggestions:
 Failures and panics:
 - `Forecaster.new`, `add`, `freed_by`, `freed_by_all`, `bytes_in` and `suggest` fail for exactly the invalid input listed above, and a refused chunk leaves its builder as it was.
 - The `Invalid` that a call fails with is true of its input, and holds the backup, run or size that's at fault.
-- `freed_by`, `freed_by_all`, `bytes_in` and `suggest` always end, and never panic. `Forecaster.new` always ends too.
+- `freed_by`, `freed_by_all`, `bytes_in` and `suggest` always end, and never panic. `Forecaster.new`, `add` and `build` always end too.
+- `freed_by` and `bytes_in` never allocate memory.
 - No index, sum or conversion in the package can panic, apart from those under "What's checked at run time".
 
 The claims are stated as plain sums over the chunks, at the top of forecaster.stet. They're proved of the tuned code itself, through the counters, their queue and spills, the cut cells, the root and the levels. Each layer in grid/ says what it needs in a `proved require`, such as that a total fits in an Int or that a level is finished, and its callers have to prove that. Most lemmas are in the two proofs/ folders. The proofs rely on the claims of Stet's standard library. A program that imports the package proves some of them again in its own `stet prove`, which takes about 10 s the first time.

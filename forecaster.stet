@@ -124,6 +124,8 @@ pub inline fn Builder.add(edit self, chunk: Chunk) fails Invalid {
     identical(self, old self)
   }
 
+  claim terminates
+
   // Only a valid span has a counter, so the usual chunk needs no other check.
   increment = @points.increment_for(chunk.first, chunk.last, chunk.size) catch _ {
     return @check_and_add(chunk)
@@ -151,6 +153,7 @@ fn total_with(total: Int, size: Int) -> Int fails Invalid {
 
 pub fn Builder.build(take self) -> Forecaster {
   claim result.chunks == @chunks and result.backup_count == @backup_count()
+  claim terminates
 
   Forecaster {
     backup_count: @points.side,
@@ -205,6 +208,7 @@ pub fn Forecaster.freed_by(self, run: Run) -> Int fails Invalid {
   claim if succeeds { result == freed_bytes(@chunks, [run]) }
   claim never panics
   claim terminates
+  claim never allocates
 
   check_run(run, @backup_count)
   @price(run.first, run.last)
@@ -253,6 +257,7 @@ pub fn Forecaster.bytes_in(self, firsts: Run, lasts: Run) -> Int fails Invalid {
 
   claim never panics
   claim terminates
+  claim never allocates
 
   check_run(firsts, @backup_count)
   check_run(lasts, @backup_count)
