@@ -107,6 +107,6 @@ Nothing limits `backup_count`, so one that's too large for the machine runs out 
 ## What's only tested
 - `memory_bytes()`, against sizes that were worked out by hand and against the runtime's own estimate. It gives the tables' size in an optimized build. They're up to a fifth larger in a test.
 - The wording of each `Invalid`'s message.
-- The choices that affect only speed and memory: when a table is made, when a heavy cell is cut, and how tall a band is. The times and memory above are measured or reasoned, and not proved.
+- The choices that affect only speed and memory: when a table is made, how often a list is merged, when a heavy cell is cut, that no cell is stored twice, how tall a band is, and how far the search steps. The times and memory above are measured or reasoned, and not proved.
 
 The tests also check what's proved, in case a claim says the wrong thing. They compare each layer of grid/ with plain sums, and the whole package with a model that looks at every chunk and tries every run (tests/model.tests). test/ten_years.stet checks all 6.7 million runs of 3,650 backups, and test/many_chunks.stet checks crowded and sparse histories of up to 4 million chunks.

@@ -6,6 +6,14 @@ test "the search takes linear time, whatever the length of the run that it finds
   expect found == Run { first: 0, last: length - 1 }
 }
 
+// Each window is then a better run than the one before, as when all the bytes are in one backup.
+// With this many backups, a quadratic search would run into the test's time limit.
+test "the search takes linear time when it improves at every backup" {
+  heavy = each(500_000, 999_999)
+  found = shortest_run(List.filled(1_000_000, false), (first, last) => first <= heavy <= last)
+  expect found == Run { first: heavy, last: heavy }
+}
+
 // The search as it was before it looked ahead. It prices every window.
 fn plain_shortest_run(is_protected: [Bool], frees_enough: pure fn(Int, Int) -> Bool) -> Run? {
   var best: Run? = none, first = 0

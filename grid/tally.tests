@@ -63,6 +63,13 @@ test "a table is made only once the points pay for it" {
   expect not small.counters.is_empty() and large.counters.is_empty()
 }
 
+test "a large table is never made for a few cells, however many points they get" {
+  var tally = Tally.new(max_small_side + 1)
+  tally.listed_count = 1 << 40  // As if it had taken this many already
+  for n in 0..1000 { tally.add(0, n % 365, 1) }
+  expect tally.counters.is_empty()
+}
+
 test "a heavy cell is cut into pieces only if they're few beside the other cells" {
   (weight, piece_count) =
     each((max_piece, 1), (3 * max_piece, 3), (3 * max_piece + 1, 4), (1 << 62, 1))
