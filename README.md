@@ -48,7 +48,7 @@ A chunk is the point (first, last) on a grid, and chunks with the same span shar
 - Each level below divides them 16 ways. It has 16 rows of bits, each with a sum that's sampled every 32 points. A lookup reads one sample, and at most 16 sizes beside it.
 - The fuller the grid, the more bands it gets. A busy account needs one level below the root, and a sparse history of a million backups needs four or five.
 
-With n backups, a price takes O(log n) time and a suggestion O(n log n) at worst, however many chunks there are. A forecaster's memory grows with the number of different spans, plus 16 bytes for each backup, or about 60 while building. A builder also makes a table of 2n² bytes to count in, once it has seen n²/256 chunks. With over 6,000 backups, it waits until its lists of spans take about that much anyway.
+With n backups, a price takes O(log n) time and a suggestion O(n log n) at worst, however many chunks there are. A forecaster's memory grows with the number of different spans, plus 16 bytes for each backup. Building takes about 64 for each backup, and a backup at which many chunks begin has a list of 256 bytes or more. A builder also makes a table of 2n² bytes to count in, once it has seen n²/256 chunks. With over 6,000 backups, it waits until its lists of spans take nearly that much, and then keeps both.
 
 ## Speed
 These were measured on one core of a shared virtual Xeon, where times vary by a fifth from run to run.
@@ -102,7 +102,7 @@ They can't tell whether the chunks that you give are true of your backups. A chu
 ## What's checked at run time
 `stet add` reports three guards and one `panic`, all in building. The guards are on counts of chunks and entries, which would take about 2^63 chunks to overflow. The panic is for a forecaster of over 2^56 entries.
 
-Nothing limits `backup_count`, so one that's too large for the machine runs out of memory in `new`.
+Nothing limits `backup_count`, so one that's too large for the machine runs out of memory in `new` or `build`. It's a `Size`, so a negative one panics at your call. Neither is an `Invalid`, so check a count that comes from outside.
 
 ## What's only tested
 - `memory_bytes()`, against sizes that were worked out by hand and against the runtime's own estimate. It gives the tables' size in an optimized build. They're up to a fifth larger in a test.
