@@ -302,7 +302,6 @@ pub fn Forecaster.suggest(self, wanted: Int, protected: [Int]) -> Suggestion fai
   }
 
   is_protected = mark_backups(protected, @backup_count)
-  prove every backup in protected { is_protected[backup] }
   if wanted <= 0 { return :not_needed }
 
   proof longer_runs_free_no_less(@chunks, @backup_count)

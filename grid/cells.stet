@@ -208,8 +208,6 @@ pub fn Cells.take_rows(edit self, end: Size, edit rows: Rows) {
   starts = @row_starts.slice(@rows_taken, end) else []
   rows.columns.grow_to(end, ColumnEnd { end: 0, weight: 0 })
 
-  prove every y in @rows_taken..end { row_weight(@points, end, y) == 0 }
-
   var count: Size = 0, total = 0
   for x in reverse 0..end {
     invariant total == total_weight(rows.entries[..count])

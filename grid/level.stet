@@ -133,7 +133,6 @@ pub simd fn Level.finish(edit self) {
       or are_totals_of(totals, @layout[block], block * block_size, @shift)
 
     spec (section, start, middle) = (@layout[block], block * block_size, middle_of(block))
-    proof halves_of_block(digits, section, start, @shift)
 
     proof totals_advance(@weights.half(2 * block), digits[..half_block], section, start, @shift)
     @weights.add_to_totals(2 * block, digits[..half_block], edit totals)

@@ -176,7 +176,6 @@ fn group_by_digit(
     invariant places.size == first_block + (at + half_block - 1) / block_size
       and places[..first_block] == old places
 
-    prove are_places_at(next, section, start + at, shift)
     if at % block_size == half_block { places.push(next) }
 
     proof entry_is_placed(section, at, shift)

@@ -123,14 +123,6 @@ proof fn totals_advance(
   }
 }
 
-proof fn halves_of_block(digits: Digits, section: Section, start: Int, shift: Shift) {
-  require are_digits_of(digits, section, start, shift), section.start <= start
-
-  claim are_digits_of(digits[..half_block], section, start, shift)
-  claim are_digits_of(digits[half_block..], section, start + half_block, shift)
-  claim (digits[block_size - 1] == padding) == (section.end() < start + block_size)
-}
-
 proof fn totals_make_samples(totals: Totals, section: Section, position: Int, shift: Shift) {
   require are_totals_of(totals, section, position, shift)
 

@@ -86,7 +86,6 @@ proof fn new_indexes_differ(section: Section, earlier: Int, at: Int, shift: Shif
   (from, to) = (section.start + earlier, section.start + at)
   (digit, other) =
     (digit_of(section.entries[earlier].value, shift), digit_of(section.entries[at].value, shift))
-  sections.next_position(section, to, shift, other)
   places_are_in_order(section, from, from + 1, shift, digit)
   places_are_in_order(section, from + 1, to, shift, digit)
   places_are_in_order(section, to, to + 1, shift, other)
