@@ -1,12 +1,7 @@
 # Notes
 
 ## Open questions
-- **How are backups named?** SPEC.md speaks of both nights and backups. Here they're the backups that exist now, numbered from 0, oldest first, with no gaps. So a missed night has no number, a run's length is its count of backups, and after a real deletion the caller renumbers and builds a new forecaster.
-- **What's suggested when nothing is wanted?** For zero bytes or fewer, the answer is that no deletion is needed. Suggesting the oldest single backup would fit SPEC.md too, but would lose a backup for nothing.
-- **Can a proposed deletion be several runs?** Taken as yes, since adding up the prices of runs that touch or overlap gives the wrong answer.
-- **Does the wavelet have to be binary?** Taken as no. SPEC.md asks for bit rows with sampled sums. The levels here have those, but each divides 16 ways, and the root above them is wider still and has only samples. That makes a price over ten times faster.
-- **Should there be a largest number of backups?** Taken as no, since SPEC.md gives none. So a count that's wrong by far, such as a timestamp, runs out of memory, which ends the caller's program or its isolated task. The alternative is a limit, above which `new` fails with `Invalid`.
-- **Do long histories with few chunks matter?** Taken as less than busy ones, so a builder makes its table early. Building 150,000 scattered chunks takes 80 MB and 50 ms with 6,000 backups, but 10 MB and 12 ms with 6,001, which get no table. Waiting longer would help those, and cost busy accounts some time and memory.
+None.
 
 ## Rules that must always hold
 1. A chunk counts as freed only when every backup that holds it is gone, and then it counts once.
@@ -15,9 +10,20 @@
 4. A suggested run frees at least what I asked for.
 5. If any run would do, I'm offered one, and no shorter run would do.
 6. Among equally short runs that free enough, I'm offered the oldest.
+7. A plan never deletes a protected backup, or more backups in a row than my gap limit.
+8. A plan frees exactly the bytes that it says, and at least what I asked for.
+9. If any allowed set would do, I get a plan, and no smaller set, or equally small and older one, would do.
 
 ## Other rules
+- A missed night has no number, so a run's length and a gap limit count backups, and not nights.
 - A chunk of 0 bytes is accepted, and so is a history with no chunks or no backups.
 - Chunks have no identity, so two with the same size and span both count.
 - Protecting a backup that doesn't exist is refused even when nothing is wanted, since the caller's numbering is probably wrong.
+- A gap limit below 1 is refused even when nothing is wanted, with a reason of its own that names the limit.
+- A gap limit applies at the oldest and newest ends too.
+- Of two equally small sets, the older has the older backup at the first place where their lists differ. Freeing more, or having fewer runs, doesn't break a tie.
+- A plan says that nothing has to go exactly when the wanted amount is 0 or less.
+- A plan that's out of reach gives the most that any allowed set frees. If that's above 0, asking for exactly that much gets a plan.
+- A plan's time doesn't grow with the number of chunks. Whatever is wanted, it's under 0.1 s for 365 backups. For 3,650 it's under 2 s if protection or the limit keeps runs to 31 or fewer, and otherwise under a minute.
+- In building, busy accounts' time and memory matter more than those of long histories with few chunks.
 - If a call's input has several faults, its failure names one of them.
