@@ -8,7 +8,7 @@ pub module
 
 must only panic explicitly
 
-part proofs/forecaster
+part planner, proofs/forecaster
 
 import ./grid/grid { Grid }
 import ./grid/tally { Tally }
@@ -27,7 +27,21 @@ pub type Suggestion =
   | not_needed    // The wanted amount was zero or less.
   | out_of_reach  // No run of unprotected backups frees that much.
 
-pub type Invalid = no_such_backup(Int) | reversed(Run) | negative_size(Int) | too_many_bytes
+// The runs are oldest first, with a surviving backup between each and the next. Deleting them all
+// frees exactly `freed` bytes.
+pub data Deletion { runs: List<Run>, freed: Int }
+
+pub type Plan =
+  | delete(Deletion)
+  | not_needed         // The wanted amount was zero or less.
+  | out_of_reach(Int)  // No allowed set frees that much. This is the most that one does.
+
+pub type Invalid =
+  | no_such_backup(Int)
+  | reversed(Run)
+  | negative_size(Int)
+  | too_many_bytes
+  | gap_limit_below_one(Int)
 
 Invalid is Shown {
   fn text(self) -> Text {
@@ -36,6 +50,7 @@ Invalid is Shown {
       :reversed(run) => "the first backup, {run.first}, is after the last, {run.last}"
       :negative_size(size) => "a chunk can't have {size} bytes"
       :too_many_bytes => "the chunks add up to more than {Int.max_value()} bytes"
+      :gap_limit_below_one(limit) => "the gap limit, {limit}, is below 1"
     }
   }
 }
@@ -72,7 +87,7 @@ pub spec fn is_fault_of_run(problem: Invalid, run: Run, backup_count: Int) -> Bo
     :no_such_backup(backup) =>
       (backup == run.first or backup == run.last) and not (0 <= backup < backup_count)
     :reversed(named) => named == run and run.first > run.last
-    :negative_size(_) | :too_many_bytes => false
+    :negative_size(_) | :too_many_bytes | :gap_limit_below_one(_) => false
   }
 }
 
@@ -88,6 +103,7 @@ pub spec fn is_fault_of_chunk(
       is_fault_of_run(problem, Run { first: chunk.first, last: chunk.last }, backup_count)
     :negative_size(size) => size == chunk.size and size < 0
     :too_many_bytes => total_size(earlier) + chunk.size > Int.max_value()
+    :gap_limit_below_one(_) => false
   }
 }
 
@@ -308,6 +324,18 @@ pub fn Forecaster.suggest(self, wanted: Int, protected: [Int]) -> Suggestion fai
   found =
     search.shortest_run(is_protected, (first, last) => @frees_at_least(wanted, Run { first, last }))
   if found is some(run) { :delete(run) } else { :out_of_reach }
+}
+
+// Finds the fewest backups that free at least `wanted` bytes, in any number of runs. None of them
+// is protected, and no more than `gap_limit` are in a row. Of equally small sets, it chooses the
+// oldest. `protected` may be in any order, and have repeats.
+pub fn Forecaster.plan(self, wanted: Int, protected: [Int], gap_limit: Int? = none) -> Plan
+    fails Invalid {
+  is_protected = mark_backups(protected, @backup_count)
+  if gap_limit is some(limit) and limit < 1 { fail :gap_limit_below_one(limit) }
+  if wanted <= 0 { return :not_needed }
+
+  @best_plan(wanted, longest_runs(is_protected, gap_limit))
 }
 
 // Returns the size of the forecaster's tables.

@@ -1,7 +1,7 @@
-// A slow, plain version of the package, written from SPEC.md's words. It uses only the package's
-// data types, and calls none of its code.
+// A slow, plain version of the package, written from the words of SPEC.md and the tickets. It uses
+// only the package's data types, and calls none of its code.
 
-import forecaster { Chunk, Run, Suggestion }
+import forecaster { Chunk, Deletion, Plan, Run, Suggestion }
 import random
 
 // A chunk counts as freed only when every backup holding it is gone.
@@ -26,6 +26,41 @@ pub fn suggest(backup_count: Int, chunks: [Chunk], wanted: Int, protected: [Int]
   }
 
   :out_of_reach
+}
+
+// Tries every set of backups, and lists those that are allowed in order of preference.
+pub fn allowed_deletions(
+  backup_count: Int,
+  chunks: [Chunk],
+  protected: [Int],
+  gap_limit: Int?,
+) -> List<Deletion> {
+  var sets: List<List<Int>> = [[]]
+  for backup in 0..backup_count {
+    if not protected.has(backup) { sets += sets.map(set => set + [backup]) }
+  }
+
+  sets
+    .sorted_by(set => (set.size, set))
+    .map(set => as_runs(set))
+    .filter(
+      runs => not runs.any(gap => gap_limit is some(limit) and gap.last - gap.first + 1 > limit)
+    )
+    .map(runs => Deletion { runs, freed: freed(chunks, runs) })
+}
+
+pub fn plan(allowed: [Deletion], wanted: Int) -> Plan {
+  if wanted <= 0 { return :not_needed }
+  if allowed.first_where(set => set.freed >= wanted) is some(chosen) { return :delete(chosen) }
+
+  :out_of_reach(allowed.map(set => set.freed).max() else panic("the empty set is always allowed"))
+}
+
+// The backups have to be oldest first.
+fn as_runs(backups: [Int]) -> List<Run> {
+  firsts = backups.filter(backup => not backups.has(backup - 1))
+  lasts = backups.filter(backup => not backups.has(backup + 1))
+  List.filled_by(firsts.size, at => run(firsts[at], lasts[at]))
 }
 
 pub fn includes(backups: Run, backup: Int) -> Bool { backups.first <= backup <= backups.last }

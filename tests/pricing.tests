@@ -131,4 +131,5 @@ test "a failure says what was wrong" {
   expect "{Invalid.reversed(run(3, 2))}" == "the first backup, 3, is after the last, 2"
   expect "{Invalid.negative_size(-1)}" == "a chunk can't have -1 bytes"
   expect "{Invalid.too_many_bytes}" == "the chunks add up to more than 9223372036854775807 bytes"
+  expect "{Invalid.gap_limit_below_one(-2)}" == "the gap limit, -2, is below 1"
 }

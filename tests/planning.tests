@@ -1,0 +1,102 @@
+import forecaster { Chunk, Deletion, Forecaster, Plan, Run }
+import random
+import ./model { run }
+
+fn chunk(size: Int, first: Int, last: Int) -> Chunk { Chunk { size, first, last } }
+
+fn deletes(runs: [Run], freed: Int) -> Plan { :delete(Deletion { runs, freed }) }
+
+fn eight_backups() -> Forecaster {
+  Forecaster.new(8, [
+    chunk(9000, 0, 7),
+    chunk(300, 1, 1),
+    chunk(500, 1, 2),
+    chunk(700, 2, 4),
+    chunk(200, 4, 4),
+    chunk(1000, 4, 6),
+    chunk(400, 6, 6),
+  ])
+}
+
+const kept: List<Int> = [0, 3, 7]
+
+test "a plan reaches past a protected backup, where a suggestion can't" {
+  backups = eight_backups()
+  expect backups.plan(1700, kept) == deletes([run(1, 1), run(4, 6)], 1900)
+  expect backups.freed_by_all([run(1, 1), run(4, 6)]) == 1900
+  expect backups.suggest(1700, kept) == :out_of_reach
+}
+
+test "a larger plan needn't include a smaller one" {
+  expect eight_backups().plan(700, kept) == deletes([run(1, 2)], 800)
+  expect eight_backups().plan(1500, kept) == deletes([run(4, 6)], 1600)
+}
+
+test "what's out of reach comes with the most that can be freed, which gets a plan" {
+  expect eight_backups().plan(2401, kept) == :out_of_reach(2400)
+  expect eight_backups().plan(2400, kept) == deletes([run(1, 2), run(4, 6)], 2400)
+}
+
+test "no run is longer than the gap limit" {
+  backups = eight_backups()
+  expect backups.plan(1300, kept, gap_limit: each(3, 1000, Int.max_value()))
+    == deletes([run(4, 6)], 1600)
+  expect backups.plan(1300, kept, gap_limit: 2) == deletes([run(1, 2), run(4, 4), run(6, 6)], 1400)
+  expect backups.plan(1300, kept, gap_limit: 1) == :out_of_reach(900)
+}
+
+test "the gap limit applies at the oldest and newest ends" {
+  backups = Forecaster.new(5, [chunk(1, 0, 1), chunk(20, 3, 4)])
+  expect backups.plan(1, [], gap_limit: 1) == :out_of_reach(0)
+  expect backups.plan(21, [], gap_limit: 2) == deletes([run(0, 1), run(3, 4)], 21)
+}
+
+test "a tie goes to the oldest set, and not to more bytes or fewer runs" {
+  backups = Forecaster.new(5, [chunk(10, 0, 0), chunk(12, 1, 2), chunk(2, 3, 3), chunk(5, 4, 4)])
+  expect backups.plan(12, []) == deletes([run(0, 0), run(3, 3)], 12)
+}
+
+test "the largest amount can be planned for" {
+  backups = Forecaster.new(3, [chunk(1 << 62, 0, 0), chunk((1 << 62) - 1, 2, 2)])
+  expect backups.plan(Int.max_value(), [1]) == deletes([run(0, 0), run(2, 2)], Int.max_value())
+}
+
+test "a plan can delete every backup" {
+  count = each(1..70)
+  backups = Forecaster.new(count, [chunk(5, 0, count - 1)])
+  expect backups.plan(1, []) == deletes([run(0, count - 1)], 5)
+}
+
+test "no plan is needed when nothing is wanted" {
+  expect eight_backups().plan(each(0, -1, Int.min_value()), kept) == :not_needed
+}
+
+test "the most is 0 if there's no backup to delete" {
+  expect eight_backups().plan(1, [0, 1, 2, 3, 4, 5, 6, 7]) == :out_of_reach(0)
+  expect Forecaster.new(0, []).plan(1, []) == :out_of_reach(0)
+}
+
+test "a plan's protected backups may be in any order, and repeat" {
+  expect eight_backups().plan(1700, [7, 3, 0, 3]) == deletes([run(1, 1), run(4, 6)], 1900)
+}
+
+test "a missing backup or a gap limit below 1 is refused, even when nothing is wanted" {
+  (wanted, missing, limit) = (each(0, 1), each(8, -1), each(0, -1, Int.min_value()))
+  expect eight_backups().plan(wanted, kept + [missing]) fails :no_such_backup(missing)
+  expect eight_backups().plan(wanted, kept, gap_limit: limit) fails :gap_limit_below_one(limit)
+}
+
+// The sizes are tiny, so that there are many ties and every amount can be tried.
+test "every amount gets the plan that the model gives" (seed: u64) {
+  var rng = random.new(seed)
+  backup_count = 1 + rng.below(10)
+  chunk_count = rng.below(24)
+  chunks = model.random_chunks(edit rng, backup_count, chunk_count, 3)
+  protected = List.filled_by(rng.below(4), _ => rng.below(backup_count))
+  gap_limit: Int? = if rng.below(3) == 0 { none } else { 1 + rng.below(5) }
+  backups = Forecaster.new(backup_count, chunks)
+  allowed = model.allowed_deletions(backup_count, chunks, protected, gap_limit)
+  for wanted in 0..=backups.total_bytes + 1 {
+    expect backups.plan(wanted, protected, gap_limit) == model.plan(allowed, wanted)
+  }
+}
