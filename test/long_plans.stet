@@ -1,0 +1,76 @@
+// Checks plans for one year and ten years of nightly backups, and that they come in good time.
+
+import forecaster { Builder, Chunk, Deletion, Forecaster, Plan, Run }
+
+data Mismatch { question: Text }
+
+data TooSlow { question: Text, time: Duration }
+
+// Each backup has 1 byte to itself and shares 10 with the next, so a run of n frees 11n - 10.
+fn chain(backup_count: Size) -> Forecaster {
+  var builder = Builder.new(backup_count)
+  for last in 0..backup_count {
+    builder.add(Chunk { size: 1, first: last, last })
+    if last > 0 { builder.add(Chunk { size: 10, first: last - 1, last }) }
+  }
+
+  builder.build()
+}
+
+// Returns runs of one length, with a single survivor after each.
+fn spaced_runs(start: Int, length: Int, count: Size) -> List<Run> {
+  List.filled_by(count, at => {
+    first = start + at * (length + 1)
+    Run { first, last: first + length - 1 }
+  })
+}
+
+fn deletes(runs: [Run], freed: Int) -> Plan { :delete(Deletion { runs, freed }) }
+
+data Account {
+  backups: Forecaster,
+  protected: List<Int> = [],
+  gap_limit: Int? = none,
+  time_limit: Duration,
+}
+
+fn Account.check(self, wanted: Int, expected: Plan) {
+  question = "the plan that frees {wanted} bytes of {@backups.backup_count} backups"
+  start = Clock.monotonic()
+  if @backups.plan(wanted, @protected, @gap_limit) != expected { fail Mismatch { question } }
+
+  time = Clock.monotonic() - start
+  if time >= @time_limit { fail TooSlow { question, time } }
+}
+
+fn main() {
+  year = Account { backups: chain(365), time_limit: 100ms }
+  year.check(4005, deletes([Run { first: 0, last: 364 }], 4005))
+
+  monthly = Account {
+    backups: chain(3650),
+    protected: List.filled_by(122, month => 30 * month),
+    time_limit: 2s,
+  }
+
+  monthly.check(
+    30_901,
+    deletes(spaced_runs(1, 29, 100) + [Run { first: 3001, last: 3001 }], 30_901),
+  )
+  monthly.check(1_000_000, :out_of_reach(37_588))
+  monthly.check(
+    37_588,
+    deletes(spaced_runs(1, 29, 121) + [Run { first: 3631, last: 3649 }], 37_588),
+  )
+
+  limited = Account { backups: chain(3650), gap_limit: 31, time_limit: 2s }
+  limited.check(37_747, :out_of_reach(37_746))
+  limited.check(
+    37_746,
+    deletes(spaced_runs(0, 31, 114) + [Run { first: 3648, last: 3649 }], 37_746),
+  )
+
+  unlimited = Account { backups: chain(3650), time_limit: 1m }
+  unlimited.check(40_141, :out_of_reach(40_140))
+  unlimited.check(40_140, deletes([Run { first: 0, last: 3649 }], 40_140))
+}
