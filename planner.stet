@@ -3,6 +3,7 @@
 // A chunk's span is unbroken, so the prices of runs with a survivor between them add up. Seen from
 // any start, a set is then a run that begins there and may be empty, a survivor, and a set that
 // starts after the survivor. So the best sets are worked out from the newest start to the oldest.
+// A run may end at the newest backup, so the tables have two more starts than there are backups.
 
 part of forecaster
 
@@ -19,20 +20,46 @@ fn longest_runs(is_protected: [Bool], gap_limit: Int?) -> List<Size> {
   longest
 }
 
+// The table is widened by this factor until it has a set that frees enough, so that a small plan
+// needs only a small table.
+const table_growth = 4
+
 fn Forecaster.best_plan(self, wanted: Int, longest: [Size]) -> Plan {
-  best = @best_by_count(longest, @backup_count)
-  if best[0].find_where(freed => freed >= wanted) is some(count) {
-    return :delete(@oldest_deletion(wanted, count, longest, best))
+  most = @most_freed(longest)
+  if most < wanted { return :out_of_reach(most) }
+
+  var max_count: Size = 1
+  loop {
+    best = @best_by_count(longest, max_count)
+    if best[0].find_where(freed => freed >= wanted) is some(count) {
+      return :delete(@oldest_deletion(wanted, count, longest, best))
+    }
+
+    max_count = min(max_count * table_growth, @backup_count)
+  }
+}
+
+// Returns the most that any allowed set frees, however many backups it has.
+fn Forecaster.most_freed(self, longest: [Size]) -> Int {
+  var most = List.filled(@backup_count + 2, 0)
+  for start in reverse 0..@backup_count {
+    // A run that can reach a protected backup, or the end, gains nothing by stopping short.
+    shortest = if longest[start + longest[start]] == 0 { longest[start] } else { 0 }
+    var freed = 0
+    for length in shortest..longest[start] + 1 {
+      freed = max(freed, @price_from(start, length) + most[start + length + 1])
+    }
+
+    most[start] = freed
   }
 
-  :out_of_reach(best[0].max() else 0)
+  most[0]
 }
 
 // Returns a table with a row for each start, and a column for each count up to max_count. Of the
 // allowed sets from that start on, none with that many backups frees more than the table says, and
 // one with that many or fewer frees just that.
 fn Forecaster.best_by_count(self, longest: [Size], max_count: Size) -> List<List<Int>> {
-  // A run that ends at the newest backup is followed by a survivor that doesn't exist.
   var best = List.filled(@backup_count + 2, List.filled(1, 0))
   for start in reverse 0..@backup_count {
     var row = List.filled(min(max_count, @backup_count - start) + 1, 0)

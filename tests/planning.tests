@@ -86,6 +86,13 @@ test "a missing backup or a gap limit below 1 is refused, even when nothing is w
   expect eight_backups().plan(wanted, kept, gap_limit: limit) fails :gap_limit_below_one(limit)
 }
 
+// Pricing every run of this many backups would run into the test's time limit.
+test "a small plan, or one that's out of reach, is cheap however long the history" {
+  backups = Forecaster.new(200_000, [chunk(1, 7, 8), chunk(20, 199_997, 199_999)])
+  expect backups.plan(21, []) == deletes([run(7, 8), run(199_997, 199_999)], 21)
+  expect backups.plan(22, []) == :out_of_reach(21)
+}
+
 // The sizes are tiny, so that there are many ties and every amount can be tried.
 test "every amount gets the plan that the model gives" (seed: u64) {
   var rng = random.new(seed)
