@@ -8,7 +8,7 @@ pub module
 
 must only panic explicitly
 
-part planner, proofs/forecaster
+part planner, proofs/forecaster, proofs/planner
 
 import ./grid/grid { Grid }
 import ./grid/tally { Tally }

@@ -41,12 +41,25 @@ fn Forecaster.best_plan(self, wanted: Int, longest: [Size]) -> Plan {
 
 // Returns the most that any allowed set frees, however many backups it has.
 fn Forecaster.most_freed(self, longest: [Size]) -> Int {
+  proved require are_limits(longest, @backup_count)
+
+  claim result == most_from(@chunks, longest, 0)
+
   var most = List.filled(@backup_count + 2, 0)
   for start in reverse 0..@backup_count {
+    invariant every done in start..most.size {
+      most[done] == most_from(@chunks, longest, done)
+        and most[done] <= bytes_between(@chunks, done, @backup_count)
+    }
+
     // A run that can reach a protected backup, or the end, gains nothing by stopping short.
     shortest = if longest[start + longest[start]] == 0 { longest[start] } else { 0 }
     var freed = 0
     for length in shortest..longest[start] + 1 {
+      invariant freed == most_among(@chunks, longest, start, shortest, length)
+      invariant freed <= bytes_between(@chunks, start, @backup_count)
+
+      proof sides_fit(@chunks, @backup_count, start, start + length)
       freed = max(freed, @price_from(start, length) + most[start + length + 1])
     }
 
@@ -60,10 +73,26 @@ fn Forecaster.most_freed(self, longest: [Size]) -> Int {
 // allowed sets from that start on, none with that many backups frees more than the table says, and
 // one with that many or fewer frees just that.
 fn Forecaster.best_by_count(self, longest: [Size], max_count: Size) -> List<List<Int>> {
+  proved require are_limits(longest, @backup_count)
+
+  claim result.size == @backup_count + 2
+  claim every start, row in result { is_best_row(row, @chunks, longest, start, max_count) }
+
   var best = List.filled(@backup_count + 2, List.filled(1, 0))
   for start in reverse 0..@backup_count {
+    invariant every done in start..best.size {
+      is_best_row(best[done], @chunks, longest, done, max_count)
+    }
+
     var row = List.filled(min(max_count, @backup_count - start) + 1, 0)
     for length in 0..min(longest[start], max_count) + 1 {
+      invariant every count, freed in row {
+        freed == best_among(@chunks, longest, start, count, min(length, count + 1))
+      }
+
+      invariant every freed in row { freed <= bytes_between(@chunks, start, @backup_count) }
+
+      proof sides_fit(@chunks, @backup_count, start, start + length)
       raise_row(edit row, length, @price_from(start, length), best[start + length + 1])
     }
 
@@ -75,6 +104,17 @@ fn Forecaster.best_by_count(self, longest: [Size], max_count: Size) -> List<List
 
 // Tries a run of this length and price before each of the later sets. A plan spends its time here.
 simd fn raise_row(edit row: [Int], length: Size, price: Int, later: [Int]) {
+  proved require price >= 0, every freed in later { price + freed <= Int.max_value() }
+
+  claim every count, freed in row {
+    freed
+      == if length <= count < length + later.size {
+        max((old row)[count], price + later[count - length])
+      } else {
+        (old row)[count]
+      }
+  }
+
   for count in length..min(row.size, length + later.size) {
     row[count] = max(row[count], price + later[count - length])
   }
@@ -121,5 +161,12 @@ fn Forecaster.oldest_length(
 
 // The price of a run that may be empty.
 fn Forecaster.price_from(self, start: Size, length: Size) -> Int {
-  if length == 0 { 0 } else { @price(start, start + length - 1) }
+  proved require start + length <= @backup_count
+
+  claim result == bytes_between(@chunks, start, start + length)
+
+  if length == 0 { return 0 }
+
+  proof run_frees_between(@chunks, @backup_count, Run { first: start, last: start + length - 1 })
+  @price(start, start + length - 1)
 }
