@@ -8,7 +8,7 @@ pub module
 
 must only panic explicitly
 
-part planner, proofs/forecaster, proofs/planner
+part planner, proofs/forecaster, proofs/planner, proofs/allowed_sets, proofs/ties
 
 import ./grid/grid { Grid }
 import ./grid/tally { Tally }
@@ -80,6 +80,35 @@ pub spec fn is_valid(chunk: Chunk, backup_count: Int) -> Bool {
 }
 
 pub spec fn total_size(chunks: [Chunk]) -> Int { chunks.sum(chunk => chunk.size) }
+
+// Whether a set of backups has none that's protected, and no more in a row than the gap limit. Its
+// runs may touch, overlap or repeat, and be in any order.
+pub spec fn is_allowed(set: [Run], backup_count: Int, protected: [Int], gap_limit: Int?) -> Bool {
+  opaque
+
+  (every backup in protected { not runs.covers(set, backup) })
+    and if gap_limit is some(limit) {
+      every first in 0..backup_count {
+        any backup in first..=first + limit { not runs.covers(set, backup) }
+      }
+    }
+}
+
+pub spec fn deleted_count(set: [Run], backup_count: Int) -> Int {
+  range_list(0, backup_count).count(backup => runs.covers(set, backup))
+}
+
+// Whether the oldest backup that's in just one of the sets is in `set`. If they're equally small,
+// that's the older backup at the first place where their lists differ.
+pub spec fn is_older(set: [Run], other: [Run], backup_count: Int) -> Bool {
+  any backup in 0..backup_count {
+    runs.covers(set, backup) and not runs.covers(other, backup) and agree_before(set, other, backup)
+  }
+}
+
+pub spec fn agree_before(set: [Run], other: [Run], end: Int) -> Bool {
+  every backup in 0..end { runs.covers(set, backup) == runs.covers(other, backup) }
+}
 
 // Whether the failure says something that's really wrong with the run.
 pub spec fn is_fault_of_run(problem: Invalid, run: Run, backup_count: Int) -> Bool {
@@ -331,11 +360,70 @@ pub fn Forecaster.suggest(self, wanted: Int, protected: [Int]) -> Suggestion fai
 // oldest. `protected` may be in any order, and have repeats.
 pub fn Forecaster.plan(self, wanted: Int, protected: [Int], gap_limit: Int? = none) -> Plan
     fails Invalid {
+  claim succeeds
+    == ((every backup in protected { 0 <= backup < @backup_count })
+      and if gap_limit is some(limit) { limit >= 1 })
+  claim if succeeds { (result is :not_needed) == (wanted <= 0) }
+  claim if fails problem {
+    (problem is :no_such_backup(backup)
+        and protected.has(backup)
+        and not (0 <= backup < @backup_count))
+      or (problem is :gap_limit_below_one(limit) and gap_limit == limit and limit < 1)
+  }
+
+  claim never panics
+  claim terminates
+
+  // Following a plan never loses a protected backup, opens too long a gap, or leaves the caller
+  // short of space.
+  claim if succeeds and result is :delete(deletion) {
+    is_allowed(deletion.runs, @backup_count, protected, gap_limit)
+      and deletion.freed == freed_bytes(@chunks, deletion.runs)
+      and deletion.freed >= wanted
+  }
+
+  // Its runs exist and are apart. This also says that they're safe without relying on is_allowed.
+  claim if succeeds and result is :delete(deletion) {
+    runs.are_apart(deletion.runs) and every run in deletion.runs {
+      0 <= run.first <= run.last < @backup_count
+        and (every backup in protected { backup < run.first or backup > run.last })
+        and if gap_limit is some(limit) { run.last - run.first + 1 <= limit }
+    }
+  }
+
+  // It doesn't lose more backups, or newer ones, than another set would have.
+  claim if succeeds and wanted > 0 {
+    every other: List<Run> {
+      if is_allowed(other, @backup_count, protected, gap_limit)
+          and freed_bytes(@chunks, other) >= wanted {
+        result is :delete(deletion)
+          and (deleted_count(deletion.runs, @backup_count) < deleted_count(other, @backup_count)
+            or (deleted_count(deletion.runs, @backup_count) == deleted_count(other, @backup_count)
+              and not is_older(other, deletion.runs, @backup_count)))
+      }
+    }
+  }
+
+  // The most can really be freed, and no more can.
+  claim if succeeds and result is :out_of_reach(most) {
+    most < wanted
+      and (any set: List<Run> {
+        is_allowed(set, @backup_count, protected, gap_limit) and freed_bytes(@chunks, set) == most
+      })
+      and every other: List<Run> {
+        if is_allowed(other, @backup_count, protected, gap_limit) {
+          freed_bytes(@chunks, other) <= most
+        }
+      }
+  }
+
   is_protected = mark_backups(protected, @backup_count)
   if gap_limit is some(limit) and limit < 1 { fail :gap_limit_below_one(limit) }
   if wanted <= 0 { return :not_needed }
 
-  @best_plan(wanted, longest_runs(is_protected, gap_limit))
+  longest = longest_runs(is_protected, gap_limit)
+  proof limits_are_the_rules(longest, protected, gap_limit)
+  @best_plan(wanted, longest)
 }
 
 // Returns the size of the forecaster's tables.

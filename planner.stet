@@ -9,8 +9,21 @@ part of forecaster
 
 // Returns the most backups that a run may have, for each start up to one past the newest backup.
 fn longest_runs(is_protected: [Bool], gap_limit: Int?) -> List<Size> {
+  proved require if gap_limit is some(limit) { limit >= 1 }
+
+  claim are_limits(result, is_protected.size)
+  claim every start in 0..is_protected.size {
+    result[start] == longest_before(result[start + 1], is_protected[start], gap_limit)
+  }
+
   var longest = List.filled(is_protected.size + 1, Size(0))
   for start in reverse 0..is_protected.size {
+    invariant every earlier in 0..start { longest[earlier] == 0 }
+    invariant are_limits(longest, is_protected.size)
+    invariant every done in start..is_protected.size {
+      longest[done] == longest_before(longest[done + 1], is_protected[done], gap_limit)
+    }
+
     if is_protected[start] { continue }
 
     length = longest[start + 1] + 1
@@ -25,11 +38,32 @@ fn longest_runs(is_protected: [Bool], gap_limit: Int?) -> List<Size> {
 const table_growth = 4
 
 fn Forecaster.best_plan(self, wanted: Int, longest: [Size]) -> Plan {
+  proved require are_limits(longest, @backup_count), wanted > 0
+
+  claim result is not :not_needed
+  claim if result is :delete(deletion) {
+    is_laid_out(deletion.runs, longest, longest.size)
+      and deletion.freed == freed_bytes(@chunks, deletion.runs)
+      and deletion.freed >= wanted
+      and beats_rivals(deletion.runs, @chunks, longest, wanted)
+  }
+
+  claim if result is :out_of_reach(most) {
+    most < wanted and is_reached(@chunks, longest, most) and every set: List<Run> {
+      if is_within(set, longest) { freed_bytes(@chunks, set) <= most }
+    }
+  }
+
+  proof some_count_frees_most(@chunks, @backup_count, longest)
+  proof tables_bound_every_set(@chunks, @backup_count, longest)
   most = @most_freed(longest)
   if most < wanted { return :out_of_reach(most) }
 
   var max_count: Size = 1
   loop {
+    invariant 1 <= max_count <= @backup_count
+    decreases @backup_count - max_count
+
     best = @best_by_count(longest, max_count)
     if best[0].find_where(freed => freed >= wanted) is some(count) {
       return :delete(@oldest_deletion(wanted, count, longest, best))
@@ -73,10 +107,9 @@ fn Forecaster.most_freed(self, longest: [Size]) -> Int {
 // allowed sets from that start on, none with that many backups frees more than the table says, and
 // one with that many or fewer frees just that.
 fn Forecaster.best_by_count(self, longest: [Size], max_count: Size) -> List<List<Int>> {
-  proved require are_limits(longest, @backup_count)
+  proved require are_limits(longest, @backup_count), max_count <= @backup_count
 
-  claim result.size == @backup_count + 2
-  claim every start, row in result { is_best_row(row, @chunks, longest, start, max_count) }
+  claim is_best_table(result, @chunks, longest) and result[0].size == max_count + 1
 
   var best = List.filled(@backup_count + 2, List.filled(1, 0))
   for start in reverse 0..@backup_count {
@@ -128,9 +161,29 @@ fn Forecaster.oldest_deletion(
   longest: [Size],
   best: [List<Int>],
 ) -> Deletion {
+  proved require are_limits(longest, @backup_count), is_best_table(best, @chunks, longest)
+  proved require count < best[0].size, 0 < wanted <= best_from(@chunks, longest, 0, count)
+  proved require every set: List<Run> {
+    if is_rival(set, @chunks, longest, wanted) { count_from(set, 0, @backup_count) >= count }
+  }
+
+  claim is_laid_out(result.runs, longest, longest.size)
+  claim result.freed == freed_bytes(@chunks, result.runs) and result.freed >= wanted
+  claim beats_rivals(result.runs, @chunks, longest, wanted)
+
   var deleted = List<Run>(), freed = 0, left = count, start: Size = 0
+  proof nothing_is_freed(@chunks, @backup_count)
+  proof lead_begins(@chunks, longest, wanted, count)
   while freed < wanted {
+    invariant freed >= 0 and freed == freed_bytes(@chunks, deleted) and left <= count
+    invariant is_laid_out(deleted, longest, start) and deleted.size <= min(start, @backup_count)
+    invariant best_from(@chunks, longest, start, left) >= wanted - freed
+    invariant leads(deleted, @chunks, longest, wanted, count, start, left)
+    decreases max(@backup_count - start, 0)
+
     length = @oldest_length(wanted - freed, left, start, longest, best)
+    proof run_is_added(@chunks, @backup_count, longest, deleted, start, length)
+    proof lead_is_kept(deleted, @chunks, longest, wanted, count, start, left, length)
     if length > 0 { deleted.push(Run { first: start, last: start + length - 1 }) }
 
     freed += @price_from(start, length)
@@ -138,6 +191,7 @@ fn Forecaster.oldest_deletion(
     start += length + 1
   }
 
+  proof leader_wins(deleted, @chunks, longest, wanted, count, start, left)
   Deletion { runs: deleted, freed }
 }
 
@@ -151,7 +205,24 @@ fn Forecaster.oldest_length(
   longest: [Size],
   best: [List<Int>],
 ) -> Size {
+  spec max_length = min(longest[start], count)
+
+  proved require are_limits(longest, @backup_count), is_best_table(best, @chunks, longest)
+  proved require start < @backup_count,
+    count < best[0].size,
+    0 < wanted <= best_from(@chunks, longest, start, count)
+
+  claim result <= max_length and best_with(@chunks, longest, start, count, result) >= wanted
+  claim every longer in result + 1..=max_length {
+    best_with(@chunks, longest, start, count, longer) < wanted
+  }
+
+  proof best_is_largest(@chunks, longest, start, count, max_length + 1)
   for length in reverse 1..min(longest[start], count) + 1 {
+    invariant every longer in length..=max_length {
+      best_with(@chunks, longest, start, count, longer) < wanted
+    }
+
     later = best[start + length + 1].get(count - length) else continue
     if later >= wanted - @price_from(start, length) { return length }
   }

@@ -111,6 +111,11 @@ spec fn is_best_row(
   }
 }
 
+spec fn is_best_table(best: [List<Int>], chunks: [Chunk], longest: [Size]) -> Bool {
+  best.size == longest.size + 1
+    and every start, row in best { is_best_row(row, chunks, longest, start, best[0].size - 1) }
+}
+
 proof fn most_is_largest(
   chunks: [Chunk],
   longest: [Size],
