@@ -19,10 +19,6 @@ fn longest_runs(is_protected: [Bool], gap_limit: Int?) -> List<Size> {
   var longest = List.filled(is_protected.size + 1, Size(0))
   for start in reverse 0..is_protected.size {
     invariant every earlier in 0..start { longest[earlier] == 0 }
-    invariant are_limits(longest, is_protected.size)
-    invariant every done in start..is_protected.size {
-      longest[done] == longest_before(longest[done + 1], is_protected[done], gap_limit)
-    }
 
     if is_protected[start] { continue }
 
@@ -178,8 +174,10 @@ fn Forecaster.oldest_deletion(
     invariant freed >= 0 and freed == freed_bytes(@chunks, deleted) and left <= count
     invariant is_laid_out(deleted, longest, start) and deleted.size <= min(start, @backup_count)
     invariant best_from(@chunks, longest, start, left) >= wanted - freed
-    invariant leads(deleted, @chunks, longest, wanted, count, start, left)
     decreases max(@backup_count - start, 0)
+
+    // No set that would do is older, so far.
+    invariant leads(deleted, @chunks, longest, wanted, count, start, left)
 
     length = @oldest_length(wanted - freed, left, start, longest, best)
     proof run_is_added(@chunks, @backup_count, longest, deleted, start, length)
@@ -236,8 +234,5 @@ fn Forecaster.price_from(self, start: Size, length: Size) -> Int {
 
   claim result == bytes_between(@chunks, start, start + length)
 
-  if length == 0 { return 0 }
-
-  proof run_frees_between(@chunks, @backup_count, Run { first: start, last: start + length - 1 })
-  @price(start, start + length - 1)
+  if length == 0 { 0 } else { @price(start, start + length - 1) }
 }

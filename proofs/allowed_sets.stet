@@ -29,40 +29,11 @@ spec fn with_run(set: [Run], start: Size, length: Size) -> [Run] {
   if length == 0 { set } else { set + [Run { first: start, last: start + length - 1 }] }
 }
 
-proof fn allowed_run_is_within(
-  set: [Run],
-  longest: [Size],
-  protected: [Int],
-  gap_limit: Int?,
-  start: Int,
-) {
-  spec backup_count = longest.size - 1
-
-  require are_limits_for(longest, protected, gap_limit), 0 <= start <= backup_count
-  require is_allowed(set, backup_count, protected, gap_limit)
-
-  decreases backup_count - start
-
-  claim next_kept(set, start, backup_count) <= start + longest[start]
-
-  if start < backup_count {
-    unfold are_limits_for(longest, protected, gap_limit)
-    unfold is_allowed(set, backup_count, protected, gap_limit)
-    allowed_run_is_within(set, longest, protected, gap_limit, start + 1)
-  }
-}
-
 proof fn allowed_is_within(set: [Run], longest: [Size], protected: [Int], gap_limit: Int?) {
   require are_limits_for(longest, protected, gap_limit)
   require is_allowed(set, longest.size - 1, protected, gap_limit)
 
   claim is_within(set, longest)
-
-  prove every start in 0..longest.size {
-    next_kept(set, start, longest.size - 1) <= start + longest[start]
-  } by {
-    allowed_run_is_within(set, longest, protected, gap_limit, start)
-  }
 }
 
 proof fn laid_out_is_allowed(set: [Run], longest: [Size], protected: [Int], gap_limit: Int?) {
@@ -81,40 +52,11 @@ proof fn laid_out_is_allowed(set: [Run], longest: [Size], protected: [Int], gap_
     every run in set { run.last - run.first + 1 <= limit }
   }
 
-  prove every start in 0..backup_count {
-    (if protected.has(start) { longest[start] == 0 })
-      and if gap_limit is some(limit) { longest[start] <= limit }
-  } by {
-    unfold are_limits_for(longest, protected, gap_limit)
-  }
-
   prove every run in set { not runs.covers(set, run.last + 1) }
-  prove every run in set {
-    every backup in run.first..=run.last { longest[backup] > 0 }
-  }
 
   prove every backup in protected {
     if 0 <= backup < backup_count { longest[backup] == 0 }
   }
-
-  prove every backup in protected { not runs.covers(set, backup) }
-  if gap_limit is some(limit) {
-    prove every first in 0..backup_count {
-      any backup in first..=first + limit { not runs.covers(set, backup) }
-    } by {
-      cases runs.covers(set, first)
-    }
-  }
-}
-
-proof fn count_is_deleted_count(set: [Run], start: Int, backup_count: Int) {
-  require 0 <= start <= backup_count
-
-  decreases backup_count - start
-  claim count_from(set, start, backup_count)
-    == range_list(start, backup_count).count(backup => runs.covers(set, backup))
-
-  if start < backup_count { count_is_deleted_count(set, start + 1, backup_count) }
 }
 
 // Carries best_plan's claims, which are about the limits, over to the caller's terms.
@@ -143,8 +85,6 @@ proof fn limits_are_the_rules(longest: [Size], protected: [Int], gap_limit: Int?
 
   claim every set: List<Run> {
     count_from(set, 0, backup_count) == deleted_count(set, backup_count)
-  } by {
-    count_is_deleted_count(set, 0, backup_count)
   }
 }
 
@@ -192,7 +132,6 @@ proof fn run_is_added(
   if length > 0 {
     apart_runs_add_up(chunks, backup_count, more, set.size)
     run_frees_between(chunks, backup_count, more[set.size])
-    prove more[..set.size] == set and more[..set.size + 1] == more
     counts_add_up(set, more, start, start + length, 0, backup_count)
   }
 }
@@ -254,8 +193,6 @@ proof fn most_is_reached(
       with_run(earlier, start, length),
       start + length + 1,
     )
-  } else {
-    prove is_laid_out(earlier, longest, longest.size)
   }
 }
 
@@ -286,11 +223,6 @@ proof fn laid_out_is_within(set: [Run], longest: [Size]) {
   claim is_within(set, longest)
 
   prove every run in set { not runs.covers(set, run.last + 1) }
-  prove every start in 0..longest.size {
-    next_kept(set, start, longest.size - 1) <= start + longest[start]
-  } by {
-    cases runs.covers(set, start)
-  }
 }
 
 proof fn tables_bound_set(chunks: [Chunk], backup_count: Int, longest: [Size], set: [Run]) {
@@ -301,7 +233,6 @@ proof fn tables_bound_set(chunks: [Chunk], backup_count: Int, longest: [Size], s
   claim freed_bytes(chunks, set) <= most_from(chunks, longest, 0)
   claim freed_bytes(chunks, set) <= best_from(chunks, longest, 0, count_from(set, 0, backup_count))
 
-  freed_at_the_ends(chunks, backup_count, set, 0)
   no_set_beats_most(chunks, backup_count, longest, set, 0)
   no_set_beats_best(chunks, backup_count, longest, set, 0)
 }

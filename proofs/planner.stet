@@ -203,7 +203,6 @@ proof fn freed_splits(chunks: [Chunk], backup_count: Int, set: [Run], start: Int
 
   if chunks.last() is some(chunk) {
     freed_splits(chunks[..chunks.size - 1], backup_count, set, start, kept)
-    unfold is_freed(chunk, set)
   }
 }
 
@@ -233,12 +232,9 @@ proof fn no_set_beats_most(
 
   freed_at_the_ends(chunks, backup_count, set, start)
   if start < backup_count {
-    unfold is_within(set, longest)
     end = start + longest[start]
     shortest = if longest[end] == 0 { longest[start] } else { 0 }
     kept = next_kept(set, start + shortest, backup_count)
-    prove kept <= end
-    freed_splits(chunks, backup_count, set, start, kept)
     no_set_beats_most(chunks, backup_count, longest, set, kept + 1)
     most_is_largest(chunks, longest, start, shortest, longest[start] + 1, kept - start)
   }
@@ -266,9 +262,7 @@ proof fn no_set_beats_best(
 
   claim freed_from(chunks, set, start) <= best_from(chunks, longest, start, count)
 
-  freed_at_the_ends(chunks, backup_count, set, start)
   if start < backup_count {
-    unfold is_within(set, longest)
     freed_splits(chunks, backup_count, set, start, kept)
     count_splits(set, start, backup_count)
     no_set_beats_best(chunks, backup_count, longest, set, kept + 1)

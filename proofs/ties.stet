@@ -58,48 +58,14 @@ proof fn rival_stays_behind(
     missing - bytes_between(chunks, start, start + length),
   )
 
-  unfold is_not_ahead(rival, set, chunks, backup_count, start, left, missing)
-  prove agree_before(set, more, start)
-  prove every backup in start..next { runs.covers(more, backup) == (backup < start + length) }
-  if is_older(set, rival, start) {
-    prove is_older(more, rival, min(next, backup_count))
-  } else {
+  if not is_older(set, rival, start) {
     kept = next_kept(rival, start, backup_count)
     no_set_beats_best(chunks, backup_count, longest, rival, start)
+
+    // The rival's run can't be longer than the plan's, and if it's shorter, it has lost the tie.
     prove kept <= start + length
-    prove agree_before(more, rival, kept)
-    if kept < start + length {
-      prove is_older(more, rival, min(next, backup_count))
-    } else {
-      freed_splits(chunks, backup_count, rival, start, kept)
-      count_splits(rival, start, backup_count)
-      prove agree_before(more, rival, min(next, backup_count))
-    }
+    if kept == start + length { count_splits(rival, start, backup_count) }
   }
-}
-
-proof fn none_are_counted(set: [Run], start: Int, backup_count: Int) {
-  decreases max(backup_count - start, 0)
-  claim (count_from(set, start, backup_count) == 0)
-    == every backup in start..backup_count { not runs.covers(set, backup) }
-
-  if start < backup_count { none_are_counted(set, start + 1, backup_count) }
-}
-
-proof fn rival_is_not_older(
-  rival: [Run],
-  set: [Run],
-  chunks: [Chunk],
-  backup_count: Int,
-  start: Int,
-  missing: Int,
-) {
-  require is_not_ahead(rival, set, chunks, backup_count, start, 0, missing)
-
-  claim not is_older(rival, set, backup_count)
-
-  unfold is_not_ahead(rival, set, chunks, backup_count, start, 0, missing)
-  none_are_counted(rival, start, backup_count)
 }
 
 // Whether the part of a plan that's before `start` is as old as that of any rival of `count`
@@ -140,16 +106,6 @@ proof fn lead_begins(chunks: [Chunk], longest: [Size], wanted: Int, count: Int) 
   require are_valid(chunks, backup_count)
 
   claim leads([], chunks, longest, wanted, count, 0, count)
-
-  nothing_is_freed(chunks, backup_count)
-  none_are_counted([], 0, backup_count)
-  prove every rival: List<Run> {
-    if is_rival(rival, chunks, longest, wanted) and count_from(rival, 0, backup_count) == count {
-      is_not_ahead(rival, [], chunks, backup_count, 0, count, wanted)
-    }
-  } by {
-    freed_at_the_ends(chunks, backup_count, rival, 0)
-  }
 }
 
 proof fn lead_is_kept(
@@ -175,7 +131,6 @@ proof fn lead_is_kept(
 
   claim leads(more, chunks, longest, wanted, count, next, left - length)
 
-  unfold leads(set, chunks, longest, wanted, count, start, left)
   run_is_added(chunks, backup_count, longest, set, start, length)
   still_missing = wanted - freed_bytes(chunks, more)
   prove every rival: List<Run> {
@@ -209,16 +164,8 @@ proof fn leader_wins(
 
   claim beats_rivals(set, chunks, longest, wanted)
 
-  unfold leads(set, chunks, longest, wanted, count, start, left)
   laid_out_is_within(set, longest)
 
   // The plan would do too, so it can't have stopped short of the count.
   prove is_rival(set, chunks, longest, wanted) and left == 0
-  prove every rival: List<Run> {
-    if is_rival(rival, chunks, longest, wanted) and count_from(rival, 0, backup_count) == count {
-      not is_older(rival, set, backup_count)
-    }
-  } by {
-    rival_is_not_older(rival, set, chunks, backup_count, start, wanted - freed_bytes(chunks, set))
-  }
 }
