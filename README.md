@@ -1,5 +1,5 @@
 # forecaster
-Nightly backups share their unchanged chunks, so deleting one often frees almost nothing. This Stet package says exactly how many bytes deleting any run of backups would free, and finds the shortest run that frees a wanted amount. It deletes nothing itself.
+Nightly backups share their unchanged chunks, so deleting one often frees almost nothing. This Stet package says exactly how many bytes deleting any run of backups would free, and finds the shortest run, or the fewest backups in any number of runs, that would free a wanted amount. It deletes nothing itself.
 
 ## Using it
 Add this folder to your project with `stet add DIR backup/forecaster`.
@@ -37,10 +37,43 @@ demo/main.stet is a longer example: `stet build demo/main.stet -o tmp/demo && tm
 | `freed_by(run)` | The bytes that deleting a run would free. |
 | `freed_by_all(runs)` | The same for several runs. Use it instead of adding up prices, which is wrong for runs that touch or overlap. |
 | `suggest(wanted, protected)` | The shortest run that frees at least `wanted` bytes and includes no protected backup. A tie goes to the oldest. If `wanted` is 0 or less, the answer is `:not_needed`. |
+| `plan(wanted, protected, gap_limit)` | The fewest backups that free at least `wanted` bytes, in any number of runs. The gap limit is optional. See "Planning a deletion". |
 | `bytes_in(firsts, lasts)` | The bytes of the chunks that begin in one run and end in another. For example, backup b holds those that begin in 0 to b and end in b to the newest. |
 | `backup_count`, `total_bytes`, `memory_bytes()` | The number of backups, the size of all the chunks, and the size of the forecaster's own tables. |
 
-A call fails with `Invalid` for a backup that doesn't exist, a `first` that's after its `last`, a negative size, or chunks that total more than 2^63 - 1 bytes.
+A call fails with `Invalid` for a backup that doesn't exist, a `first` that's after its `last`, a negative size, chunks that total more than 2^63 - 1 bytes, or a gap limit below 1.
+
+## Planning a deletion
+Ask for a plan when you want to lose as few restore points as you can, when protected backups are scattered through the history, or when you don't want a long gap. A suggestion is one run, so it stops at the first protected backup. Ask for a suggestion when the deletion has to be one run, or when you need an answer in microseconds.
+
+```stet
+import backup/forecaster { Chunk, Forecaster }
+
+fn main() {
+  chunks = [
+    Chunk { size: 9000, first: 0, last: 7 },
+    Chunk { size: 300, first: 1, last: 1 },
+    Chunk { size: 500, first: 1, last: 2 },
+    Chunk { size: 1000, first: 4, last: 6 },
+    Chunk { size: 400, first: 6, last: 6 },
+  ]
+
+  backups = Forecaster.new(8, chunks)
+  match backups.plan(1000, protected: [0, 3, 7], gap_limit: 2) {
+    :delete(deletion) => {
+      for run in deletion.runs { Console.print("{run.first} to {run.last}") }  // 1 to 2, 6 to 6
+      Console.print("frees {deletion.freed}")  // frees 1200
+    }
+    :not_needed => Console.print("nothing has to go")
+    :out_of_reach(most) => Console.print("only {most} bytes can be freed")
+  }
+}
+```
+
+A set of backups is allowed if none of them is protected, and no more than `gap_limit` are in a row. Leave the limit out to allow runs of any length.
+- `:delete` has the smallest allowed set that frees enough, and the exact bytes that it frees. A tie goes to the oldest set. Its runs are oldest first, with a surviving backup between each and the next. A plan for more bytes needn't include the plan for fewer.
+- `:not_needed` means that `wanted` is 0 or less.
+- `:out_of_reach` has the most that any allowed set frees. If that's above 0, asking for it gets a plan.
 
 ## How it works
 A chunk is the point (first, last) on a grid, and chunks with the same span share one point. A weighted wavelet tree totals any rectangle of that grid, and nothing is rounded. That code is in grid/.
@@ -49,6 +82,8 @@ A chunk is the point (first, last) on a grid, and chunks with the same span shar
 - The fuller the grid, the more bands it gets. A busy account needs one level below the root, and a sparse history of a million backups needs four or five.
 
 With n backups, a price takes O(log n) time and a suggestion O(n log n) at worst, however many chunks there are. A forecaster's memory grows with the number of different spans, plus 16 bytes for each backup. Building takes about 64 for each backup, and a backup at which many chunks begin has a list of 256 bytes or more. A builder also makes a table of 2n² bytes to count in, once it has seen n²/256 chunks. With over 6,000 backups, it waits until its lists of spans take nearly that much, and then keeps both.
+
+A plan is worked out from the prices of runs, by dynamic programming (planner.stet). For each backup and each count, a table has the most that deleting that many of the backups from there on can free. The table lasts only for the call, so building does nothing for it.
 
 ## Speed
 These were measured on one core of a shared virtual Xeon, where times vary by a fifth from run to run.
@@ -73,6 +108,28 @@ In bench/main.stet the spans are spread over the whole grid, which is harder. It
 
 To repeat a row: `stet build bench/main.stet -o tmp/bench && tmp/bench 365 10000000`.
 
+### Plans
+bench/plan.stet spreads its spans in the same way, and protects the newest backup. "Wanted" is a share of the most that can be freed, so 100% is the slowest. Memory is the process's peak, less the forecaster. These times varied by up to a factor of two from run to run.
+
+| Backups | Chunks | Wanted | Gap limit | Backups deleted | Time | Memory |
+|-:|-:|-:|-:|-:|-:|-:|
+| 365 | 10 million | 100% | none | 364 | 10 ms | 1 MB |
+| 3,650 | 100 million | 1% | none | 38 | 10 ms | 6 MB |
+| 3,650 | 100 million | 20% | none | 731 | 0.8 s | 27 MB |
+| 3,650 | 100 million | 100% | 31 | 3,535 | 0.15 s | 55 MB |
+| 3,650 | 1 or 100 million | 100% | none | 3,649 | 4 to 8 s | 55 MB |
+| 7,300 | 1 million | 100% | 31 | 7,033 | 0.6 s | 220 MB |
+| 7,300 | 1 million | 100% | none | 7,299 | 105 s | 220 MB |
+| 36,500 | 1 million | 1% | 31 | 8 | 0.2 s | 18 MB |
+| 36,500 | 1 million | 100% | 31 | 31,497 | 24 s | 5.3 GB |
+
+To repeat a row: `stet build bench/plan.stet -o tmp/plan && tmp/plan 3650 100000000 100 31`.
+
+Say that a plan deletes k of n backups, and protection or the limit keeps runs to r. However many chunks there are:
+- It takes O(n k min(k, r)) steps. So twice the history makes the largest plan take four times as long if runs are short. If they aren't, it takes eight times the steps, and each is slower once the table outgrows the processor's cache.
+- Its table takes up to 32nk bytes, and never much more than 4n². So twice the history needs up to four times the memory. Nothing limits that: deleting 931 of a million backups took 9 GB and seven minutes.
+- It first finds the most that can be freed, which is all that `:out_of_reach` needs. That takes no table, and n prices, or up to nr with a gap limit. It was 1 ms for 3,650 backups and a limit of 31.
+
 ## What's proved
 These hold for any chunks and any questions, as long as memory doesn't run out. `stet prove --list-claims` lists the claims.
 
@@ -88,10 +145,19 @@ Suggestions:
 - If something is wanted and any unprotected run frees that much, a run is suggested, and no such run is shorter, or as short and older.
 - The answer is `:not_needed` exactly when the wanted amount is 0 or less.
 
+Plans:
+- A plan never deletes a protected backup, or more backups in a row than the gap limit.
+- Its runs are made of backups that exist, oldest first, with a survivor between each and the next.
+- It frees exactly the bytes that it says, which are the wanted amount or more. `freed_by_all` gives the same figure for its runs.
+- If something is wanted and any allowed set frees that much, there's a plan, and no such set is smaller, or as small and older.
+- The figure in `:out_of_reach` is below the wanted amount. Some allowed set frees just that, and none frees more. If it's above 0, asking for it gets a plan.
+- The answer is `:not_needed` exactly when the wanted amount is 0 or less.
+- With no gap limit, there's a plan whenever there's a suggested run, and it deletes no more backups.
+
 Failures and panics:
-- `Forecaster.new`, `add`, `freed_by`, `freed_by_all`, `bytes_in` and `suggest` fail for exactly the invalid input listed above, and a refused chunk leaves its builder as it was.
-- The `Invalid` that a call fails with is true of its input, and holds the backup, run or size that's at fault.
-- `freed_by`, `freed_by_all`, `bytes_in` and `suggest` always end, and never panic. `Forecaster.new`, `add` and `build` always end too.
+- `Forecaster.new`, `add`, `freed_by`, `freed_by_all`, `bytes_in`, `suggest` and `plan` fail for exactly the invalid input listed above, and a refused chunk leaves its builder as it was.
+- The `Invalid` that a call fails with is true of its input, and holds the backup, run, size or gap limit that's at fault.
+- `freed_by`, `freed_by_all`, `bytes_in`, `suggest` and `plan` always end, and never panic. `Forecaster.new`, `add` and `build` always end too.
 - `freed_by` and `bytes_in` never allocate memory.
 - No index, sum or conversion in the package can panic, apart from those under "What's checked at run time".
 
@@ -100,13 +166,13 @@ The claims are stated as plain sums over the chunks, at the top of forecaster.st
 They can't tell whether the chunks that you give are true of your backups. A chunk that's given twice counts twice.
 
 ## What's checked at run time
-`stet add` reports three guards and one `panic`, all in building. The guards are on counts of chunks and entries, which would take about 2^63 chunks to overflow. The panic is for a forecaster of over 2^56 entries.
+`stet add` reports three guards and one `panic`, all in building. The guards are on counts of chunks and entries, which would take about 2^63 chunks to overflow. The panic is for a forecaster of over 2^56 entries. It also reports two loops that may not end. Those are in the planner, and `stet prove` shows that they do.
 
 Nothing limits `backup_count`, so one that's too large for the machine runs out of memory in `new` or `build`. It's a `Size`, so a negative one panics at your call. Neither is an `Invalid`, so check a count that comes from outside.
 
 ## What's only tested
 - `memory_bytes()`, against sizes that were worked out by hand and against the runtime's own estimate. It gives the tables' size in an optimized build. They're up to a fifth larger in a test.
 - The wording of each `Invalid`'s message.
-- The choices that affect only speed and memory: when a table is made, how often a list is merged, when a heavy cell is cut, that no cell is stored twice, how tall a band is, and how far the search steps. The times and memory above are measured or reasoned, and not proved.
+- The choices that affect only speed and memory: when a table is made, how often a list is merged, when a heavy cell is cut, that no cell is stored twice, how tall a band is, how far the search steps, and how wide a plan's table is. The times and memory above are measured or reasoned, and not proved.
 
-The tests also check what's proved, in case a claim says the wrong thing. They compare each layer of grid/ with plain sums, and the whole package with a model that looks at every chunk and tries every run (tests/model.tests). test/ten_years.stet checks all 6.7 million runs of 3,650 backups, and test/many_chunks.stet checks crowded and sparse histories of up to 4 million chunks.
+The tests also check what's proved, in case a claim says the wrong thing. They compare each layer of grid/ with plain sums, and the whole package with a model that looks at every chunk and tries every run and every set (tests/model.tests). test/ten_years.stet checks all 6.7 million runs of 3,650 backups, and test/many_chunks.stet checks crowded and sparse histories of up to 4 million chunks. test/long_plans.sh checks the largest plans for 365 and 3,650 backups, and holds them to the time limits in NOTES.md.

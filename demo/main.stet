@@ -27,6 +27,19 @@ fn print_suggestion(backups: Forecaster, wanted: Int, protected: [Int]) {
   Console.print("  keeping {protected.map(backup => nights[backup]).join(", ")}: {advice}")
 }
 
+fn print_plan(backups: Forecaster, wanted: Int, protected: [Int], gap_limit: Int) {
+  advice = match backups.plan(wanted, protected, gap_limit) {
+    :delete(deletion) => {
+      runs = deletion.runs.map(run => "{nights[run.first]} to {nights[run.last]}")
+      "delete {runs.join(" and ")}, which frees {deletion.freed.with_commas()} bytes"
+    }
+    :not_needed => "nothing has to go"
+    :out_of_reach(most) => "only {most.with_commas()} bytes can be freed"
+  }
+
+  Console.print("  at most {gap_limit} in a row: {advice}")
+}
+
 fn main() {
   backups = Forecaster.new(nights.size, chunks)
 
@@ -41,4 +54,9 @@ fn main() {
   print_suggestion(backups, wanted, protected: [6])
   print_suggestion(backups, wanted, protected: [4, 6])
   print_suggestion(backups, wanted, protected: [0, 4, 6])
+
+  half = backups.total_bytes / 2
+  Console.print("To free {half.with_commas()} bytes in several runs, keeping Thu and Sun:")
+  print_plan(backups, half, protected: [3, 6], gap_limit: 3)
+  print_plan(backups, half, protected: [3, 6], gap_limit: 2)
 }

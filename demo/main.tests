@@ -17,5 +17,8 @@ test "the demo's advice steers around the protected nights" {
       keeping Sun: delete Fri to Sat, which frees 3,100,000 bytes
       keeping Fri, Sun: delete Mon to Wed, which frees 2,412,288 bytes
       keeping Mon, Fri, Sun: no run frees that much
+    To free 5,274,576 bytes in several runs, keeping Thu and Sun:
+      at most 3 in a row: delete Mon to Wed and Fri to Sat, which frees 5,512,288 bytes
+      at most 2 in a row: only 3,112,288 bytes can be freed
     """
 }
