@@ -33,7 +33,7 @@ pub data Deletion { runs: List<Run>, freed: Int }
 
 pub type Plan =
   | delete(Deletion)
-  | not_needed         // The wanted amount was zero or less.
+  | not_needed         // The wanted amount was zero or less, and no backup is going.
   | out_of_reach(Int)  // No allowed set frees that much. This is the most that one does.
 
 pub type Invalid =
@@ -42,6 +42,8 @@ pub type Invalid =
   | negative_size(Int)
   | too_many_bytes
   | gap_limit_below_one(Int)
+  | going_but_protected(Int)
+  | going_over_gap_limit(Run)
 
 Invalid is Shown {
   fn text(self) -> Text {
@@ -51,6 +53,9 @@ Invalid is Shown {
       :negative_size(size) => "a chunk can't have {size} bytes"
       :too_many_bytes => "the chunks add up to more than {Int.max_value()} bytes"
       :gap_limit_below_one(limit) => "the gap limit, {limit}, is below 1"
+      :going_but_protected(backup) => "backup {backup} is both going and protected"
+      :going_over_gap_limit(run) =>
+        "backups {run.first} to {run.last} are going, which is more in a row than the gap limit"
     }
   }
 }
@@ -116,7 +121,8 @@ pub spec fn is_fault_of_run(problem: Invalid, run: Run, backup_count: Int) -> Bo
     :no_such_backup(backup) =>
       (backup == run.first or backup == run.last) and not (0 <= backup < backup_count)
     :reversed(named) => named == run and run.first > run.last
-    :negative_size(_) | :too_many_bytes | :gap_limit_below_one(_) => false
+    :negative_size(_) | :too_many_bytes => false
+    :gap_limit_below_one(_) | :going_but_protected(_) | :going_over_gap_limit(_) => false
   }
 }
 
@@ -132,7 +138,7 @@ pub spec fn is_fault_of_chunk(
       is_fault_of_run(problem, Run { first: chunk.first, last: chunk.last }, backup_count)
     :negative_size(size) => size == chunk.size and size < 0
     :too_many_bytes => total_size(earlier) + chunk.size > Int.max_value()
-    :gap_limit_below_one(_) => false
+    :gap_limit_below_one(_) | :going_but_protected(_) | :going_over_gap_limit(_) => false
   }
 }
 
@@ -357,9 +363,18 @@ pub fn Forecaster.suggest(self, wanted: Int, protected: [Int]) -> Suggestion fai
 
 // Finds the fewest backups that free at least `wanted` bytes, in any number of runs. None of them
 // is protected, and no more than `gap_limit` are in a row. Of equally small sets, it chooses the
-// oldest. `protected` may be in any order, and have repeats.
-pub fn Forecaster.plan(self, wanted: Int, protected: [Int], gap_limit: Int? = none) -> Plan
-    fails Invalid {
+// oldest.
+//
+// `going` lists the backups that will be deleted anyway. The plan's runs and bytes include them, so
+// it fails if one is protected, or if they alone break the gap limit. Both lists may be in any
+// order, and have repeats.
+pub fn Forecaster.plan(
+  self,
+  wanted: Int,
+  protected: [Int],
+  gap_limit: Int? = none,
+  going: [Int] = [],
+) -> Plan fails Invalid {
   claim succeeds
     == ((every backup in protected { 0 <= backup < @backup_count })
       and if gap_limit is some(limit) { limit >= 1 })
@@ -418,12 +433,22 @@ pub fn Forecaster.plan(self, wanted: Int, protected: [Int], gap_limit: Int? = no
   }
 
   is_protected = mark_backups(protected, @backup_count)
+  is_going = mark_backups(going, @backup_count)
   if gap_limit is some(limit) and limit < 1 { fail :gap_limit_below_one(limit) }
-  if wanted <= 0 { return :not_needed }
+  if wanted <= 0 and going.is_empty() { return :not_needed }
 
-  longest = longest_runs(is_protected, gap_limit)
+  for backup in going {
+    if is_protected[backup] { fail :going_but_protected(backup) }
+  }
+
+  firsts = first_backups(is_going)
+  if gap_limit is some(limit) { check_going_runs(firsts, limit) }
+
+  longest = longest_runs(firsts, is_protected, gap_limit)
   proof limits_are_the_rules(longest, protected, gap_limit)
-  @best_plan(wanted, longest)
+
+  // Every set frees 0 or more, so wanting less is the same as wanting 0.
+  @best_plan(max(wanted, 0), firsts, longest)
 }
 
 // Returns the size of the forecaster's tables.

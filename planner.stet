@@ -3,12 +3,43 @@
 // A chunk's span is unbroken, so the prices of runs with a survivor between them add up. Seen from
 // any start, a set is then a run that begins there and may be empty, a survivor, and a set that
 // starts after the survivor. So the best sets are worked out from the newest start to the oldest.
-// A run may end at the newest backup, so the tables have two more starts than there are backups.
+//
+// There's nothing to decide about a backup that's going, so starts, lengths and counts number only
+// the other backups. A run stands for everything between its two survivors, going or not, so even
+// one of length 0 may free something. A run may come after the last of the others, so the tables
+// have two more starts than there are other backups.
 
 part of forecaster
 
-// Returns the most backups that a run may have, for each start up to one past the newest backup.
-fn longest_runs(is_protected: [Bool], gap_limit: Int?) -> List<Size> {
+// Returns the first backup of a run from each start. That's the one after the previous survivor.
+fn first_backups(is_going: [Bool]) -> List<Size> {
+  var firsts: List<Size> = [0]
+  for backup in 0..is_going.size {
+    if not is_going[backup] { firsts.push(backup + 1) }
+  }
+
+  // The end of the history stops a run as a survivor would.
+  firsts.push(is_going.size + 1)
+  firsts
+}
+
+// Returns one past the last backup of a run, which is the survivor after it.
+fn run_end(firsts: [Size], start: Size, length: Size) -> Int {
+  proved require start + length + 1 < firsts.size
+
+  firsts[start + length + 1] - 1
+}
+
+// No plan can keep to a gap limit that the going backups break by themselves.
+fn check_going_runs(firsts: [Size], gap_limit: Int) fails Invalid {
+  for start in 0..firsts.size - 1 {
+    (first, end) = (firsts[start], run_end(firsts, start, 0))
+    if end - first > gap_limit { fail :going_over_gap_limit(Run { first, last: end - 1 }) }
+  }
+}
+
+// Returns the greatest length that a run may have, for each start but the last.
+fn longest_runs(firsts: [Size], is_protected: [Bool], gap_limit: Int?) -> List<Size> {
   proved require if gap_limit is some(limit) { limit >= 1 }
 
   claim are_limits(result, is_protected.size)
@@ -16,14 +47,18 @@ fn longest_runs(is_protected: [Bool], gap_limit: Int?) -> List<Size> {
     result[start] == longest_before(result[start + 1], is_protected[start], gap_limit)
   }
 
-  var longest = List.filled(is_protected.size + 1, Size(0))
-  for start in reverse 0..is_protected.size {
+  var longest = List.filled(firsts.size - 1, Size(0))
+  for start in reverse 0..longest.size - 1 {
     invariant every earlier in 0..start { longest[earlier] == 0 }
 
-    if is_protected[start] { continue }
+    if is_protected[run_end(firsts, start, 0)] { continue }
 
-    length = longest[start + 1] + 1
-    longest[start] = if gap_limit is some(limit) { min(length, limit) } else { length }
+    var length: Size = longest[start + 1] + 1
+    while gap_limit is some(limit) and run_end(firsts, start, length) - firsts[start] > limit {
+      length -= 1
+    }
+
+    longest[start] = length
   }
 
   longest
@@ -33,7 +68,7 @@ fn longest_runs(is_protected: [Bool], gap_limit: Int?) -> List<Size> {
 // needs only a small table.
 const table_growth = 4
 
-fn Forecaster.best_plan(self, wanted: Int, longest: [Size]) -> Plan {
+fn Forecaster.best_plan(self, wanted: Int, firsts: [Size], longest: [Size]) -> Plan {
   proved require are_limits(longest, @backup_count), wanted > 0
 
   claim result is not :not_needed
@@ -52,37 +87,38 @@ fn Forecaster.best_plan(self, wanted: Int, longest: [Size]) -> Plan {
 
   proof some_count_frees_most(@chunks, @backup_count, longest)
   proof tables_bound_every_set(@chunks, @backup_count, longest)
-  most = @most_freed(longest)
+  most = @most_freed(firsts, longest)
   if most < wanted { return :out_of_reach(most) }
 
-  var max_count: Size = 1
+  other_count = longest.size - 1
+  var max_count: Size = min(1, other_count)
   loop {
-    invariant 1 <= max_count <= @backup_count
-    decreases @backup_count - max_count
+    invariant min(1, other_count) <= max_count <= other_count
+    decreases other_count - max_count
 
-    best = @best_by_count(longest, max_count)
+    best = @best_by_count(firsts, longest, max_count)
     if best[0].find_where(freed => freed >= wanted) is some(count) {
-      return :delete(@oldest_deletion(wanted, count, longest, best))
+      return :delete(@oldest_deletion(wanted, count, firsts, longest, best))
     }
 
-    max_count = min(max_count * table_growth, @backup_count)
+    max_count = min(max_count * table_growth, other_count)
   }
 }
 
 // Returns the most that any allowed set frees, however many backups it has.
-fn Forecaster.most_freed(self, longest: [Size]) -> Int {
+fn Forecaster.most_freed(self, firsts: [Size], longest: [Size]) -> Int {
   proved require are_limits(longest, @backup_count)
 
   claim result == most_from(@chunks, longest, 0)
 
-  var most = List.filled(@backup_count + 2, 0)
-  for start in reverse 0..@backup_count {
+  var most = List.filled(firsts.size, 0)
+  for start in reverse 0..longest.size {
     invariant every done in start..most.size {
       most[done] == most_from(@chunks, longest, done)
         and most[done] <= bytes_between(@chunks, done, @backup_count)
     }
 
-    // A run that can reach a protected backup, or the end, gains nothing by stopping short.
+    // A run that can reach a backup that has to stay, or the end, gains nothing by stopping short.
     shortest = if longest[start + longest[start]] == 0 { longest[start] } else { 0 }
     var freed = 0
     for length in shortest..longest[start] + 1 {
@@ -90,7 +126,7 @@ fn Forecaster.most_freed(self, longest: [Size]) -> Int {
       invariant freed <= bytes_between(@chunks, start, @backup_count)
 
       proof sides_fit(@chunks, @backup_count, start, start + length)
-      freed = max(freed, @price_from(start, length) + most[start + length + 1])
+      freed = max(freed, @price_from(firsts, start, length) + most[start + length + 1])
     }
 
     most[start] = freed
@@ -102,18 +138,23 @@ fn Forecaster.most_freed(self, longest: [Size]) -> Int {
 // Returns a table with a row for each start, and a column for each count up to max_count. Of the
 // allowed sets from that start on, none with that many backups frees more than the table says, and
 // one with that many or fewer frees just that.
-fn Forecaster.best_by_count(self, longest: [Size], max_count: Size) -> List<List<Int>> {
+fn Forecaster.best_by_count(
+  self,
+  firsts: [Size],
+  longest: [Size],
+  max_count: Size,
+) -> List<List<Int>> {
   proved require are_limits(longest, @backup_count), max_count <= @backup_count
 
   claim is_best_table(result, @chunks, longest) and result[0].size == max_count + 1
 
-  var best = List.filled(@backup_count + 2, List.filled(1, 0))
-  for start in reverse 0..@backup_count {
+  var best = List.filled(firsts.size, List.filled(1, 0))
+  for start in reverse 0..longest.size {
     invariant every done in start..best.size {
       is_best_row(best[done], @chunks, longest, done, max_count)
     }
 
-    var row = List.filled(min(max_count, @backup_count - start) + 1, 0)
+    var row = List.filled(min(max_count, longest.size - 1 - start) + 1, 0)
     for length in 0..min(longest[start], max_count) + 1 {
       invariant every count, freed in row {
         freed == best_among(@chunks, longest, start, count, min(length, count + 1))
@@ -122,7 +163,7 @@ fn Forecaster.best_by_count(self, longest: [Size], max_count: Size) -> List<List
       invariant every freed in row { freed <= bytes_between(@chunks, start, @backup_count) }
 
       proof sides_fit(@chunks, @backup_count, start, start + length)
-      raise_row(edit row, length, @price_from(start, length), best[start + length + 1])
+      raise_row(edit row, length, @price_from(firsts, start, length), best[start + length + 1])
     }
 
     best[start] = row
@@ -154,6 +195,7 @@ fn Forecaster.oldest_deletion(
   self,
   wanted: Int,
   count: Size,
+  firsts: [Size],
   longest: [Size],
   best: [List<Int>],
 ) -> Deletion {
@@ -170,7 +212,7 @@ fn Forecaster.oldest_deletion(
   var deleted = List<Run>(), freed = 0, left = count, start: Size = 0
   proof nothing_is_freed(@chunks, @backup_count)
   proof lead_begins(@chunks, longest, wanted, count)
-  while freed < wanted {
+  while start < longest.size {
     invariant freed >= 0 and freed == freed_bytes(@chunks, deleted) and left <= count
     invariant is_laid_out(deleted, longest, start) and deleted.size <= min(start, @backup_count)
     invariant best_from(@chunks, longest, start, left) >= wanted - freed
@@ -179,12 +221,13 @@ fn Forecaster.oldest_deletion(
     // No set that would do is older, so far.
     invariant leads(deleted, @chunks, longest, wanted, count, start, left)
 
-    length = @oldest_length(wanted - freed, left, start, longest, best)
+    length = @oldest_length(wanted - freed, left, start, firsts, longest, best)
     proof run_is_added(@chunks, @backup_count, longest, deleted, start, length)
     proof lead_is_kept(deleted, @chunks, longest, wanted, count, start, left, length)
-    if length > 0 { deleted.push(Run { first: start, last: start + length - 1 }) }
+    (first, end) = (firsts[start], run_end(firsts, start, length))
+    if first < end { deleted.push(Run { first, last: end - 1 }) }
 
-    freed += @price_from(start, length)
+    freed += @price_from(firsts, start, length)
     left -= length
     start += length + 1
   }
@@ -200,6 +243,7 @@ fn Forecaster.oldest_length(
   wanted: Int,
   count: Size,
   start: Size,
+  firsts: [Size],
   longest: [Size],
   best: [List<Int>],
 ) -> Size {
@@ -222,17 +266,18 @@ fn Forecaster.oldest_length(
     }
 
     later = best[start + length + 1].get(count - length) else continue
-    if later >= wanted - @price_from(start, length) { return length }
+    if @price_from(firsts, start, length) + later >= wanted { return length }
   }
 
   0
 }
 
 // The price of a run that may be empty.
-fn Forecaster.price_from(self, start: Size, length: Size) -> Int {
+fn Forecaster.price_from(self, firsts: [Size], start: Size, length: Size) -> Int {
   proved require start + length <= @backup_count
 
   claim result == bytes_between(@chunks, start, start + length)
 
-  if length == 0 { 0 } else { @price(start, start + length - 1) }
+  (first, end) = (firsts[start], run_end(firsts, start, length))
+  if first < end { @price(first, end - 1) } else { 0 }
 }

@@ -28,12 +28,13 @@ pub fn suggest(backup_count: Int, chunks: [Chunk], wanted: Int, protected: [Int]
   :out_of_reach
 }
 
-// Tries every set of backups, and lists those that are allowed in order of preference.
+// Tries every set that has the going backups, and lists the allowed ones in order of preference.
 pub fn allowed_deletions(
   backup_count: Int,
   chunks: [Chunk],
   protected: [Int],
   gap_limit: Int?,
+  going: [Int] = [],
 ) -> List<Deletion> {
   var sets: List<List<Int>> = [[]]
   for backup in 0..backup_count {
@@ -41,7 +42,8 @@ pub fn allowed_deletions(
   }
 
   sets
-    .sorted_by(set => (set.size, set))
+    .filter(set => going.all(backup => set.has(backup)))
+    .sorted_by(set => (set.count(backup => not going.has(backup)), set))
     .map(set => as_runs(set))
     .filter(
       runs => not runs.any(gap => gap_limit is some(limit) and gap.last - gap.first + 1 > limit)
@@ -49,11 +51,11 @@ pub fn allowed_deletions(
     .map(runs => Deletion { runs, freed: freed(chunks, runs) })
 }
 
-pub fn plan(allowed: [Deletion], wanted: Int) -> Plan {
-  if wanted <= 0 { return :not_needed }
+pub fn plan(allowed: [Deletion], wanted: Int, going: [Int] = []) -> Plan {
+  if wanted <= 0 and going.is_empty() { return :not_needed }
   if allowed.first_where(set => set.freed >= wanted) is some(chosen) { return :delete(chosen) }
 
-  :out_of_reach(allowed.map(set => set.freed).max() else panic("the empty set is always allowed"))
+  :out_of_reach(allowed.map(set => set.freed).max() else panic("no set is allowed"))
 }
 
 // The backups have to be oldest first.

@@ -1,4 +1,4 @@
-import forecaster { Chunk, Deletion, Forecaster, Plan, Run }
+import forecaster { Chunk, Deletion, Forecaster, Invalid, Plan, Run }
 import random
 import ./model { run }
 
@@ -105,5 +105,97 @@ test "every amount gets the plan that the model gives" (seed: u64) {
   allowed = model.allowed_deletions(backup_count, chunks, protected, gap_limit)
   for wanted in 0..=backups.total_bytes + 1 {
     expect backups.plan(wanted, protected, gap_limit) == model.plan(allowed, wanted)
+  }
+}
+
+test "a plan deletes the going backups, and the fewest others" {
+  backups = eight_backups()
+  expect backups.plan(700, kept, going: []) == deletes([run(1, 2)], 800)
+  expect backups.plan(700, kept, going: [5]) == deletes([run(1, 2), run(5, 5)], 800)
+  expect backups.plan(700, kept, going: [5, 4, 5]) == deletes([run(4, 6)], 1600)
+}
+
+test "going backups that free enough are the whole plan" {
+  expect eight_backups().plan(300, kept, going: [2, 1]) == deletes([run(1, 2)], 800)
+}
+
+test "going backups are deleted even when nothing is wanted" {
+  wanted = each(0, -1, Int.min_value())
+  expect eight_backups().plan(wanted, kept, going: [5]) == deletes([run(5, 5)], 0)
+  expect eight_backups().plan(wanted, kept, going: [6, 1]) == deletes([run(1, 1), run(6, 6)], 700)
+  expect eight_backups().plan(wanted, kept, going: []) == :not_needed
+}
+
+test "the most that can be freed counts the going backups" {
+  expect eight_backups().plan(2401, kept, going: [5]) == :out_of_reach(2400)
+  expect eight_backups().plan(2400, kept, going: [5]) == deletes([run(1, 2), run(4, 6)], 2400)
+}
+
+test "a tie goes to the oldest set that has the going backups" {
+  backups = Forecaster.new(5, [chunk(10, 0, 0), chunk(12, 1, 2), chunk(2, 3, 3), chunk(5, 4, 4)])
+  expect backups.plan(12, [], going: [4]) == deletes([run(0, 0), run(4, 4)], 15)
+  expect backups.plan(12, [], going: [2]) == deletes([run(1, 2)], 12)
+  expect backups.plan(12, [], going: [2, 3]) == deletes([run(0, 0), run(2, 3)], 12)
+}
+
+test "every backup can be going, with the largest amount" {
+  backups = Forecaster.new(3, [chunk(1 << 62, 0, 2), chunk((1 << 62) - 1, 2, 2)])
+  expect backups.plan(each(Int.min_value(), Int.max_value()), [], going: [0, 1, 2])
+    == deletes([run(0, 2)], Int.max_value())
+}
+
+test "a going backup that doesn't exist is refused, even when nothing is wanted" {
+  (wanted, missing) = (each(0, 700), each(8, -1))
+  expect eight_backups().plan(wanted, kept, going: [missing]) fails :no_such_backup(missing)
+}
+
+test "a going backup that's protected is refused, whatever is wanted" {
+  expect eight_backups().plan(each(0, 700, 99_999), kept, going: [5, 3]) fails :going_but_protected(
+    3
+  )
+  expect "{Invalid.going_but_protected(3)}" == "backup 3 is both going and protected"
+}
+
+test "more going backups in a row than the gap limit are refused, whatever is wanted" {
+  expect eight_backups()
+    .plan(each(0, 700, 99_999), kept, each(1, 2), going: [6, 1, 4, 5]) fails :going_over_gap_limit(
+      Run { first: 4, last: 6 }
+    )
+  expect "{Invalid.going_over_gap_limit(run(4, 6))}"
+    == "backups 4 to 6 are going, which is more in a row than the gap limit"
+}
+
+test "going backups count toward the gap limit, once each" {
+  backups = eight_backups()
+  expect backups.plan(700, kept, gap_limit: 2, going: [5, 4, 5])
+    == deletes([run(1, 2), run(4, 5)], 1000)
+  expect backups.plan(1001, kept, gap_limit: 2, going: [4, 5]) == :out_of_reach(1000)
+  expect backups.plan(1401, kept, gap_limit: 2, going: [4, 6]) == :out_of_reach(1400)
+}
+
+// A table with a column for each going backup would run into the test's time limit.
+test "a plan of few other backups is cheap however many are going" {
+  backups = Forecaster.new(200_000, [chunk(1, 7, 100_000), chunk(20, 199_997, 199_999)])
+  expect backups.plan(21, [], going: List.filled_by(100_000, backup => backup))
+    == deletes([run(0, 100_000), run(199_997, 199_999)], 21)
+}
+
+test "with going backups, every amount gets the plan that the model gives" (seed: u64) {
+  var rng = random.new(seed)
+  backup_count = 1 + rng.below(10)
+  chunk_count = rng.below(24)
+  chunks = model.random_chunks(edit rng, backup_count, chunk_count, 3)
+  protected = List.filled_by(rng.below(3), _ => rng.below(backup_count))
+  going = List.filled_by(1 + rng.below(5), _ => rng.below(backup_count))
+  gap_limit: Int? = if rng.below(3) == 0 { none } else { 1 + rng.below(5) }
+  backups = Forecaster.new(backup_count, chunks)
+  allowed = model.allowed_deletions(backup_count, chunks, protected, gap_limit, going)
+  for wanted in -1..=backups.total_bytes + 1 {
+    if allowed.is_empty() {
+      expect backups.plan(wanted, protected, gap_limit, going) fails :going_but_protected(_)
+        | :going_over_gap_limit(_)
+    } else {
+      expect backups.plan(wanted, protected, gap_limit, going) == model.plan(allowed, wanted, going)
+    }
   }
 }
