@@ -31,13 +31,16 @@ data Account {
   backups: Forecaster,
   protected: List<Int> = [],
   gap_limit: Int? = none,
+  going: List<Int> = [],
   time_limit: Duration,
 }
 
 fn Account.check(self, wanted: Int, expected: Plan) {
   question = "the plan that frees {wanted} bytes of {@backups.backup_count} backups"
   start = Clock.monotonic()
-  if @backups.plan(wanted, @protected, @gap_limit) != expected { fail Mismatch { question } }
+  if @backups.plan(wanted, @protected, @gap_limit, @going) != expected {
+    fail Mismatch { question }
+  }
 
   time = Clock.monotonic() - start
   if time >= @time_limit { fail TooSlow { question, time } }
@@ -73,4 +76,28 @@ fn main() {
   unlimited = Account { backups: chain(3650), time_limit: 1m }
   unlimited.check(40_141, :out_of_reach(40_140))
   unlimited.check(40_140, deletes([Run { first: 0, last: 3649 }], 40_140))
+
+  // One going backup leaves the most to decide, so it's the slowest list.
+  Account { ..year, going: [100] }.check(4005, deletes([Run { first: 0, last: 364 }], 4005))
+  Account { ..monthly, going: [3649] }.check(
+    30_901,
+    deletes(spaced_runs(1, 29, 100) + [Run { first: 3649, last: 3649 }], 30_901),
+  )
+  Account { ..unlimited, going: [100] }.check(
+    40_140,
+    deletes([Run { first: 0, last: 3649 }], 40_140),
+  )
+
+  // Backup 31 can't be the first survivor now, so each survivor is one backup older.
+  shifted = Account { ..limited, going: [31] }
+  shifted.check(37_747, :out_of_reach(37_746))
+  shifted.check(
+    37_746,
+    deletes(spaced_runs(0, 30, 1) + spaced_runs(31, 31, 113) + spaced_runs(3647, 3, 1), 37_746),
+  )
+
+  // The odd backups free 1,825 bytes, and each even one that joins two of them frees 21 more.
+  thinned = Account { ..unlimited, going: List.filled_by(1825, at => 2 * at + 1) }
+  thinned.check(1825, deletes(spaced_runs(1, 1, 1825), 1825))
+  thinned.check(22_825, deletes(spaced_runs(1, 2001, 1) + spaced_runs(2003, 1, 824), 22_825))
 }
