@@ -8,7 +8,7 @@ pub module
 
 must only panic explicitly
 
-part planner, proofs/forecaster, proofs/planner, proofs/allowed_sets, proofs/ties
+part planner, proofs/forecaster, proofs/planner, proofs/allowed_sets, proofs/going, proofs/ties
 
 import ./grid/grid { Grid }
 import ./grid/tally { Tally }
@@ -97,6 +97,14 @@ pub spec fn is_allowed(set: [Run], backup_count: Int, protected: [Int], gap_limi
         any backup in first..=first + limit { not runs.covers(set, backup) }
       }
     }
+}
+
+pub spec fn includes_all(set: [Run], going: [Int]) -> Bool {
+  every backup in going { runs.covers(set, backup) }
+}
+
+pub spec fn are_all_going(first: Int, last: Int, going: [Int]) -> Bool {
+  every backup in first..=last { going.has(backup) }
 }
 
 pub spec fn deleted_count(set: [Run], backup_count: Int) -> Int {
@@ -377,13 +385,25 @@ pub fn Forecaster.plan(
 ) -> Plan fails Invalid {
   claim succeeds
     == ((every backup in protected { 0 <= backup < @backup_count })
-      and if gap_limit is some(limit) { limit >= 1 })
-  claim if succeeds { (result is :not_needed) == (wanted <= 0) }
+      and (every backup in going { 0 <= backup < @backup_count and not protected.has(backup) })
+      and if gap_limit is some(limit) {
+        limit >= 1 and every first in going { not are_all_going(first, first + limit, going) }
+      })
+
+  claim if succeeds {
+    (result is :not_needed) == (wanted <= 0 and going.is_empty())
+  }
+
   claim if fails problem {
     (problem is :no_such_backup(backup)
-        and protected.has(backup)
+        and (protected.has(backup) or going.has(backup))
         and not (0 <= backup < @backup_count))
       or (problem is :gap_limit_below_one(limit) and gap_limit == limit and limit < 1)
+      or (problem is :going_but_protected(backup) and going.has(backup) and protected.has(backup))
+      or (problem is :going_over_gap_limit(run)
+        and are_all_going(run.first, run.last, going)
+        and gap_limit is some(limit)
+        and run.last - run.first + 1 > limit)
   }
 
   claim never panics
@@ -397,6 +417,9 @@ pub fn Forecaster.plan(
       and deletion.freed >= wanted
   }
 
+  // It leaves no going backup behind.
+  claim if succeeds and result is :delete(deletion) { includes_all(deletion.runs, going) }
+
   // Its runs exist and are apart. This also says that they're safe without relying on is_allowed.
   claim if succeeds and result is :delete(deletion) {
     runs.are_apart(deletion.runs) and every run in deletion.runs {
@@ -407,9 +430,10 @@ pub fn Forecaster.plan(
   }
 
   // It doesn't lose more backups, or newer ones, than another set would have.
-  claim if succeeds and wanted > 0 {
+  claim if succeeds and (wanted > 0 or not going.is_empty()) {
     every other: List<Run> {
       if is_allowed(other, @backup_count, protected, gap_limit)
+          and includes_all(other, going)
           and freed_bytes(@chunks, other) >= wanted {
         result is :delete(deletion)
           and (deleted_count(deletion.runs, @backup_count) < deleted_count(other, @backup_count)
@@ -423,10 +447,12 @@ pub fn Forecaster.plan(
   claim if succeeds and result is :out_of_reach(most) {
     most < wanted
       and (any set: List<Run> {
-        is_allowed(set, @backup_count, protected, gap_limit) and freed_bytes(@chunks, set) == most
+        is_allowed(set, @backup_count, protected, gap_limit)
+          and includes_all(set, going)
+          and freed_bytes(@chunks, set) == most
       })
       and every other: List<Run> {
-        if is_allowed(other, @backup_count, protected, gap_limit) {
+        if is_allowed(other, @backup_count, protected, gap_limit) and includes_all(other, going) {
           freed_bytes(@chunks, other) <= most
         }
       }
@@ -442,10 +468,13 @@ pub fn Forecaster.plan(
   }
 
   firsts = first_backups(is_going)
-  if gap_limit is some(limit) { check_going_runs(firsts, limit) }
+  if gap_limit is some(limit) {
+    proof going_runs_are_found(firsts, going, limit)
+    check_going_runs(firsts, limit)
+  }
 
   longest = longest_runs(firsts, is_protected, gap_limit)
-  proof limits_are_the_rules(longest, protected, gap_limit)
+  proof limits_are_the_rules(firsts, longest, protected, gap_limit, going)
 
   // Every set frees 0 or more, so wanting less is the same as wanting 0.
   @best_plan(max(wanted, 0), firsts, longest)

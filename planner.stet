@@ -13,8 +13,15 @@ part of forecaster
 
 // Returns the first backup of a run from each start. That's the one after the previous survivor.
 fn first_backups(is_going: [Bool]) -> List<Size> {
+  claim are_firsts(result, is_going.size)
+  claim every backup in 0..is_going.size { is_other(result, backup) == not is_going[backup] }
+
   var firsts: List<Size> = [0]
   for backup in 0..is_going.size {
+    invariant firsts.size >= 1 and firsts[0] == 0 and is_rising(firsts)
+    invariant every first in firsts { first <= backup }
+    invariant every done in 0..backup { is_other(firsts, done) == not is_going[done] }
+
     if not is_going[backup] { firsts.push(backup + 1) }
   }
 
@@ -32,6 +39,8 @@ fn run_end(firsts: [Size], start: Size, length: Size) -> Int {
 
 // No plan can keep to a gap limit that the going backups break by themselves.
 fn check_going_runs(firsts: [Size], gap_limit: Int) fails Invalid {
+  claim succeeds == going_runs_fit(firsts, gap_limit)
+
   for start in 0..firsts.size - 1 {
     (first, end) = (firsts[start], run_end(firsts, start, 0))
     if end - first > gap_limit { fail :going_over_gap_limit(Run { first, last: end - 1 }) }
@@ -40,21 +49,28 @@ fn check_going_runs(firsts: [Size], gap_limit: Int) fails Invalid {
 
 // Returns the greatest length that a run may have, for each start but the last.
 fn longest_runs(firsts: [Size], is_protected: [Bool], gap_limit: Int?) -> List<Size> {
-  proved require if gap_limit is some(limit) { limit >= 1 }
+  proved require are_firsts(firsts, is_protected.size)
+  proved require if gap_limit is some(limit) { going_runs_fit(firsts, limit) }
 
-  claim are_limits(result, is_protected.size)
-  claim every start in 0..is_protected.size {
-    result[start] == longest_before(result[start + 1], is_protected[start], gap_limit)
-  }
+  claim are_limits(firsts, result, is_protected.size)
+  claim every start, length in result { is_longest(firsts, start, length, is_protected, gap_limit) }
 
   var longest = List.filled(firsts.size - 1, Size(0))
   for start in reverse 0..longest.size - 1 {
     invariant every earlier in 0..start { longest[earlier] == 0 }
+    invariant are_limits(firsts, longest, is_protected.size)
+    invariant every done in start..longest.size {
+      is_longest(firsts, done, longest[done], is_protected, gap_limit)
+    }
 
     if is_protected[run_end(firsts, start, 0)] { continue }
 
     var length: Size = longest[start + 1] + 1
     while gap_limit is some(limit) and run_end(firsts, start, length) - firsts[start] > limit {
+      invariant length <= longest[start + 1] + 1
+      invariant length > longest[start + 1] or is_too_long(firsts, start, length + 1, gap_limit)
+      decreases length
+
       length -= 1
     }
 
@@ -69,24 +85,24 @@ fn longest_runs(firsts: [Size], is_protected: [Bool], gap_limit: Int?) -> List<S
 const table_growth = 4
 
 fn Forecaster.best_plan(self, wanted: Int, firsts: [Size], longest: [Size]) -> Plan {
-  proved require are_limits(longest, @backup_count), wanted > 0
+  proved require are_limits(firsts, longest, @backup_count), wanted >= 0
 
   claim result is not :not_needed
   claim if result is :delete(deletion) {
-    is_laid_out(deletion.runs, longest, longest.size)
+    is_laid_out(deletion.runs, firsts, longest, longest.size)
       and deletion.freed == freed_bytes(@chunks, deletion.runs)
       and deletion.freed >= wanted
-      and beats_rivals(deletion.runs, @chunks, longest, wanted)
+      and beats_rivals(deletion.runs, @chunks, firsts, longest, wanted)
   }
 
   claim if result is :out_of_reach(most) {
-    most < wanted and is_reached(@chunks, longest, most) and every set: List<Run> {
-      if is_within(set, longest) { freed_bytes(@chunks, set) <= most }
+    most < wanted and is_reached(@chunks, firsts, longest, most) and every set: List<Run> {
+      if is_within(set, firsts, longest) { freed_bytes(@chunks, set) <= most }
     }
   }
 
-  proof some_count_frees_most(@chunks, @backup_count, longest)
-  proof tables_bound_every_set(@chunks, @backup_count, longest)
+  proof some_count_frees_most(@chunks, @backup_count, firsts, longest)
+  proof tables_bound_every_set(@chunks, @backup_count, firsts, longest)
   most = @most_freed(firsts, longest)
   if most < wanted { return :out_of_reach(most) }
 
@@ -107,25 +123,25 @@ fn Forecaster.best_plan(self, wanted: Int, firsts: [Size], longest: [Size]) -> P
 
 // Returns the most that any allowed set frees, however many backups it has.
 fn Forecaster.most_freed(self, firsts: [Size], longest: [Size]) -> Int {
-  proved require are_limits(longest, @backup_count)
+  proved require are_limits(firsts, longest, @backup_count)
 
-  claim result == most_from(@chunks, longest, 0)
+  claim result == most_from(@chunks, firsts, longest, 0)
 
   var most = List.filled(firsts.size, 0)
   for start in reverse 0..longest.size {
     invariant every done in start..most.size {
-      most[done] == most_from(@chunks, longest, done)
-        and most[done] <= bytes_between(@chunks, done, @backup_count)
+      most[done] == most_from(@chunks, firsts, longest, done)
+        and most[done] <= bytes_between(@chunks, firsts[done], @backup_count)
     }
 
     // A run that can reach a backup that has to stay, or the end, gains nothing by stopping short.
     shortest = if longest[start + longest[start]] == 0 { longest[start] } else { 0 }
     var freed = 0
     for length in shortest..longest[start] + 1 {
-      invariant freed == most_among(@chunks, longest, start, shortest, length)
-      invariant freed <= bytes_between(@chunks, start, @backup_count)
+      invariant freed == most_among(@chunks, firsts, longest, start, shortest, length)
+      invariant freed <= bytes_between(@chunks, firsts[start], @backup_count)
 
-      proof sides_fit(@chunks, @backup_count, start, start + length)
+      proof sides_fit(@chunks, @backup_count, firsts[start], firsts[start + length + 1] - 1)
       freed = max(freed, @price_from(firsts, start, length) + most[start + length + 1])
     }
 
@@ -144,25 +160,27 @@ fn Forecaster.best_by_count(
   longest: [Size],
   max_count: Size,
 ) -> List<List<Int>> {
-  proved require are_limits(longest, @backup_count), max_count <= @backup_count
+  proved require are_limits(firsts, longest, @backup_count), max_count < longest.size
 
-  claim is_best_table(result, @chunks, longest) and result[0].size == max_count + 1
+  claim is_best_table(result, @chunks, firsts, longest) and result[0].size == max_count + 1
 
   var best = List.filled(firsts.size, List.filled(1, 0))
   for start in reverse 0..longest.size {
     invariant every done in start..best.size {
-      is_best_row(best[done], @chunks, longest, done, max_count)
+      is_best_row(best[done], @chunks, firsts, longest, done, max_count)
     }
 
     var row = List.filled(min(max_count, longest.size - 1 - start) + 1, 0)
     for length in 0..min(longest[start], max_count) + 1 {
       invariant every count, freed in row {
-        freed == best_among(@chunks, longest, start, count, min(length, count + 1))
+        freed == best_among(@chunks, firsts, longest, start, count, min(length, count + 1))
       }
 
-      invariant every freed in row { freed <= bytes_between(@chunks, start, @backup_count) }
+      invariant every freed in row {
+        freed <= bytes_between(@chunks, firsts[start], @backup_count)
+      }
 
-      proof sides_fit(@chunks, @backup_count, start, start + length)
+      proof sides_fit(@chunks, @backup_count, firsts[start], firsts[start + length + 1] - 1)
       raise_row(edit row, length, @price_from(firsts, start, length), best[start + length + 1])
     }
 
@@ -199,31 +217,32 @@ fn Forecaster.oldest_deletion(
   longest: [Size],
   best: [List<Int>],
 ) -> Deletion {
-  proved require are_limits(longest, @backup_count), is_best_table(best, @chunks, longest)
-  proved require count < best[0].size, 0 < wanted <= best_from(@chunks, longest, 0, count)
+  proved require are_limits(firsts, longest, @backup_count),
+    is_best_table(best, @chunks, firsts, longest)
+  proved require count < best[0].size, 0 <= wanted <= best_from(@chunks, firsts, longest, 0, count)
   proved require every set: List<Run> {
-    if is_rival(set, @chunks, longest, wanted) { count_from(set, 0, @backup_count) >= count }
+    if is_rival(set, @chunks, firsts, longest, wanted) { count_from(set, firsts, 0) >= count }
   }
 
-  claim is_laid_out(result.runs, longest, longest.size)
+  claim is_laid_out(result.runs, firsts, longest, longest.size)
   claim result.freed == freed_bytes(@chunks, result.runs) and result.freed >= wanted
-  claim beats_rivals(result.runs, @chunks, longest, wanted)
+  claim beats_rivals(result.runs, @chunks, firsts, longest, wanted)
 
   var deleted = List<Run>(), freed = 0, left = count, start: Size = 0
   proof nothing_is_freed(@chunks, @backup_count)
-  proof lead_begins(@chunks, longest, wanted, count)
+  proof lead_begins(@chunks, firsts, longest, wanted, count)
   while start < longest.size {
     invariant freed >= 0 and freed == freed_bytes(@chunks, deleted) and left <= count
-    invariant is_laid_out(deleted, longest, start) and deleted.size <= min(start, @backup_count)
-    invariant best_from(@chunks, longest, start, left) >= wanted - freed
-    decreases max(@backup_count - start, 0)
+    invariant is_laid_out(deleted, firsts, longest, start) and deleted.size <= start
+    invariant best_from(@chunks, firsts, longest, start, left) >= wanted - freed
+    decreases longest.size - start
 
     // No set that would do is older, so far.
-    invariant leads(deleted, @chunks, longest, wanted, count, start, left)
+    invariant leads(deleted, @chunks, firsts, longest, wanted, count, start, left)
 
     length = @oldest_length(wanted - freed, left, start, firsts, longest, best)
-    proof run_is_added(@chunks, @backup_count, longest, deleted, start, length)
-    proof lead_is_kept(deleted, @chunks, longest, wanted, count, start, left, length)
+    proof run_is_added(@chunks, @backup_count, firsts, longest, deleted, start, length)
+    proof lead_is_kept(deleted, @chunks, firsts, longest, wanted, count, start, left, length)
     (first, end) = (firsts[start], run_end(firsts, start, length))
     if first < end { deleted.push(Run { first, last: end - 1 }) }
 
@@ -232,7 +251,7 @@ fn Forecaster.oldest_deletion(
     start += length + 1
   }
 
-  proof leader_wins(deleted, @chunks, longest, wanted, count, start, left)
+  proof leader_wins(deleted, @chunks, firsts, longest, wanted, count, left)
   Deletion { runs: deleted, freed }
 }
 
@@ -249,23 +268,25 @@ fn Forecaster.oldest_length(
 ) -> Size {
   spec max_length = min(longest[start], count)
 
-  proved require are_limits(longest, @backup_count), is_best_table(best, @chunks, longest)
-  proved require start < @backup_count,
+  proved require are_limits(firsts, longest, @backup_count),
+    is_best_table(best, @chunks, firsts, longest)
+  proved require start < longest.size,
     count < best[0].size,
-    0 < wanted <= best_from(@chunks, longest, start, count)
+    wanted <= best_from(@chunks, firsts, longest, start, count)
 
-  claim result <= max_length and best_with(@chunks, longest, start, count, result) >= wanted
+  claim result <= max_length and best_with(@chunks, firsts, longest, start, count, result) >= wanted
   claim every longer in result + 1..=max_length {
-    best_with(@chunks, longest, start, count, longer) < wanted
+    falls_short(@chunks, firsts, longest, start, count, longer, wanted)
   }
 
-  proof best_is_largest(@chunks, longest, start, count, max_length + 1)
+  proof best_is_largest(@chunks, firsts, longest, start, count, max_length + 1)
   for length in reverse 1..min(longest[start], count) + 1 {
     invariant every longer in length..=max_length {
-      best_with(@chunks, longest, start, count, longer) < wanted
+      falls_short(@chunks, firsts, longest, start, count, longer, wanted)
     }
 
     later = best[start + length + 1].get(count - length) else continue
+    proof sides_fit(@chunks, @backup_count, firsts[start], firsts[start + length + 1] - 1)
     if @price_from(firsts, start, length) + later >= wanted { return length }
   }
 
@@ -274,9 +295,9 @@ fn Forecaster.oldest_length(
 
 // The price of a run that may be empty.
 fn Forecaster.price_from(self, firsts: [Size], start: Size, length: Size) -> Int {
-  proved require start + length <= @backup_count
+  proved require are_firsts(firsts, @backup_count), start + length + 1 < firsts.size
 
-  claim result == bytes_between(@chunks, start, start + length)
+  claim result == run_bytes(@chunks, firsts, start, length)
 
   (first, end) = (firsts[start], run_end(firsts, start, length))
   if first < end { @price(first, end - 1) } else { 0 }

@@ -3,44 +3,137 @@
 
 part of forecaster
 
+spec fn is_too_long(firsts: [Size], start: Int, length: Int, gap_limit: Int?) -> Bool {
+  gap_limit is some(limit)
+    and first_at(firsts, start + length + 1) - 1 - first_at(firsts, start) > limit
+}
+
+// One item of longest_runs' result. The end, a protected backup or the gap limit stops the run.
+spec fn is_longest(
+  firsts: [Size],
+  start: Int,
+  length: Int,
+  is_protected: [Bool],
+  gap_limit: Int?,
+) -> Bool {
+  not is_too_long(firsts, start, length, gap_limit)
+    and (length == 0 or is_protected.get(first_at(firsts, start + 1) - 1) == false)
+    and (start + length == firsts.size - 2
+      or is_protected.get(first_at(firsts, start + length + 1) - 1) == true
+      or is_too_long(firsts, start, length + 1, gap_limit))
+}
+
 // longest_runs' result, in terms of the caller's arguments.
-spec fn are_limits_for(longest: [Size], protected: [Int], gap_limit: Int?) -> Bool {
+spec fn are_limits_for(firsts: [Size], longest: [Size], protected: [Int], gap_limit: Int?) -> Bool {
   opaque
 
-  every start in 0..longest.size - 1 {
-    longest[start] == longest_before(longest[start + 1], protected.has(start), gap_limit)
+  every start, length in longest {
+    not is_too_long(firsts, start, length, gap_limit)
+      and (length == 0 or not protected.has(first_at(firsts, start + 1) - 1))
+      and (start + length == firsts.size - 2
+        or protected.has(first_at(firsts, start + length + 1) - 1)
+        or is_too_long(firsts, start, length + 1, gap_limit))
   }
 }
 
-spec fn longest_before(next: Int, is_protected: Bool, gap_limit: Int?) -> Int {
-  if is_protected { 0 } else if gap_limit is some(limit) { min(next + 1, limit) } else { next + 1 }
-}
+spec fn keeps_to_limits(run: Run, firsts: [Size], longest: [Size]) -> Bool {
+  opaque
 
-// Whether the runs keep to the limits, and a survivor follows each of them before `start`.
-spec fn is_laid_out(set: [Run], longest: [Size], start: Int) -> Bool {
-  runs.are_apart(set) and every run in set {
-    0 <= run.first <= run.last < longest.size - 1
-      and run.last + 1 < start
-      and run.last < run.first + longest[run.first]
+  any start, length in longest {
+    run.first == first_at(firsts, start) and run.last + 1 < first_at(firsts, start + length + 1)
   }
 }
 
-spec fn with_run(set: [Run], start: Size, length: Size) -> [Run] {
-  if length == 0 { set } else { set + [Run { first: start, last: start + length - 1 }] }
+// Whether the runs keep to the limits, a survivor follows each of them before `start`, and they
+// have the going backups up to there.
+spec fn is_laid_out(set: [Run], firsts: [Size], longest: [Size], start: Int) -> Bool {
+  0 <= start < firsts.size
+    and runs.are_apart(set)
+    and has_going(set, firsts, firsts[start] - 1)
+    and every run in set {
+      0 <= run.first <= run.last < firsts[start] - 1 and keeps_to_limits(run, firsts, longest)
+    }
 }
 
-proof fn allowed_is_within(set: [Run], longest: [Size], protected: [Int], gap_limit: Int?) {
-  require are_limits_for(longest, protected, gap_limit)
-  require is_allowed(set, longest.size - 1, protected, gap_limit)
-
-  claim is_within(set, longest)
+spec fn with_run(set: [Run], firsts: [Size], start: Size, length: Size) -> [Run] {
+  (first, end) = (first_at(firsts, start), first_at(firsts, start + length + 1) - 1)
+  if first < end { set + [Run { first, last: end - 1 }] } else { set }
 }
 
-proof fn laid_out_is_allowed(set: [Run], longest: [Size], protected: [Int], gap_limit: Int?) {
-  spec backup_count = longest.size - 1
+proof fn allowed_run_is_short(
+  set: [Run],
+  backup_count: Int,
+  protected: [Int],
+  gap_limit: Int?,
+  first: Int,
+  end: Int,
+) {
+  require is_allowed(set, backup_count, protected, gap_limit), 0 <= first, end <= backup_count
+  require every backup in first..end { runs.covers(set, backup) }
 
-  require are_limits(longest, backup_count), are_limits_for(longest, protected, gap_limit)
-  require is_laid_out(set, longest, backup_count + 1)
+  claim if gap_limit is some(limit) and first < end { end - first <= limit }
+}
+
+proof fn allowed_is_within(
+  set: [Run],
+  firsts: [Size],
+  longest: [Size],
+  protected: [Int],
+  gap_limit: Int?,
+) {
+  spec backup_count = backups_in(firsts)
+
+  require are_limits(firsts, longest, backup_count)
+  require are_limits_for(firsts, longest, protected, gap_limit)
+  require is_allowed(set, backup_count, protected, gap_limit), has_going(set, firsts, backup_count)
+
+  claim is_within(set, firsts, longest)
+
+  prove every start in 0..longest.size {
+    next_kept(set, firsts, start) <= start + longest[start]
+  } by {
+    run_is_unbroken(set, firsts, start)
+    end = firsts[next_kept(set, firsts, start) + 1] - 1
+    allowed_run_is_short(set, backup_count, protected, gap_limit, firsts[start], end)
+    prove if next_kept(set, firsts, start) > start + longest[start] {
+      has_other(set, firsts, start + longest[start])
+    }
+  }
+}
+
+proof fn limited_run_is_safe(
+  run: Run,
+  firsts: [Size],
+  longest: [Size],
+  protected: [Int],
+  gap_limit: Int?,
+) {
+  require are_limits(firsts, longest, backups_in(firsts))
+  require are_limits_for(firsts, longest, protected, gap_limit)
+  require keeps_to_limits(run, firsts, longest)
+  require every backup in protected { is_other(firsts, backup) }
+
+  claim every backup in protected { backup < run.first or backup > run.last }
+  claim if gap_limit is some(limit) { run.last - run.first + 1 <= limit }
+
+  prove every next in 1..firsts.size {
+    if run.first <= firsts[next] - 1 <= run.last { longest[next - 1] > 0 }
+  }
+}
+
+proof fn laid_out_is_allowed(
+  set: [Run],
+  firsts: [Size],
+  longest: [Size],
+  protected: [Int],
+  gap_limit: Int?,
+) {
+  spec backup_count = backups_in(firsts)
+
+  require are_limits(firsts, longest, backup_count)
+  require are_limits_for(firsts, longest, protected, gap_limit)
+  require is_laid_out(set, firsts, longest, longest.size)
+  require every backup in protected { is_other(firsts, backup) }
   require if gap_limit is some(limit) { limit >= 1 }
 
   claim is_allowed(set, backup_count, protected, gap_limit)
@@ -54,112 +147,147 @@ proof fn laid_out_is_allowed(set: [Run], longest: [Size], protected: [Int], gap_
 
   prove every run in set { not runs.covers(set, run.last + 1) }
 
-  prove every backup in protected {
-    if 0 <= backup < backup_count { longest[backup] == 0 }
+  prove every run in set {
+    (every backup in protected { backup < run.first or backup > run.last })
+      and if gap_limit is some(limit) { run.last - run.first + 1 <= limit }
+  } by {
+    limited_run_is_safe(run, firsts, longest, protected, gap_limit)
   }
 }
 
 // Carries best_plan's claims, which are about the limits, over to the caller's terms.
-proof fn limits_are_the_rules(longest: [Size], protected: [Int], gap_limit: Int?) {
-  spec backup_count = longest.size - 1
+proof fn limits_are_the_rules(
+  firsts: [Size],
+  longest: [Size],
+  protected: [Int],
+  gap_limit: Int?,
+  going: [Int],
+) {
+  spec backup_count = backups_in(firsts)
 
-  require are_limits(longest, backup_count), are_limits_for(longest, protected, gap_limit)
+  require are_limits(firsts, longest, backup_count)
+  require are_limits_for(firsts, longest, protected, gap_limit), are_firsts_for(firsts, going)
+  require every backup in protected { is_other(firsts, backup) }
   require if gap_limit is some(limit) { limit >= 1 }
 
   claim every set: List<Run> {
-    if is_allowed(set, backup_count, protected, gap_limit) { is_within(set, longest) }
-  } by {
-    allowed_is_within(set, longest, protected, gap_limit)
-  }
-
-  claim every set: List<Run> {
-    if is_laid_out(set, longest, longest.size) {
-      is_allowed(set, backup_count, protected, gap_limit) and every run in set {
-        (every backup in protected { backup < run.first or backup > run.last })
-          and if gap_limit is some(limit) { run.last - run.first + 1 <= limit }
-      }
+    if is_allowed(set, backup_count, protected, gap_limit) and includes_all(set, going) {
+      is_within(set, firsts, longest)
     }
   } by {
-    laid_out_is_allowed(set, longest, protected, gap_limit)
+    going_is_included(set, firsts, going)
+    allowed_is_within(set, firsts, longest, protected, gap_limit)
   }
 
   claim every set: List<Run> {
-    count_from(set, 0, backup_count) == deleted_count(set, backup_count)
+    if is_laid_out(set, firsts, longest, longest.size) {
+      is_allowed(set, backup_count, protected, gap_limit)
+        and includes_all(set, going)
+        and every run in set {
+          (every backup in protected { backup < run.first or backup > run.last })
+            and if gap_limit is some(limit) { run.last - run.first + 1 <= limit }
+        }
+    }
+  } by {
+    going_is_included(set, firsts, going)
+    laid_out_is_allowed(set, firsts, longest, protected, gap_limit)
+  }
+
+  claim every set: List<Run> {
+    if includes_all(set, going) {
+      deleted_count(set, backup_count) == count_from(set, firsts, 0) + going_count(firsts)
+    }
+  } by {
+    going_is_included(set, firsts, going)
+    going_adds_to_count(set, firsts, firsts.size - 2)
   }
 }
 
 proof fn counts_add_up(
   fewer: [Run],
   more: [Run],
+  firsts: [Size],
   first: Int,
   end: Int,
   start: Int,
-  backup_count: Int,
 ) {
-  require first <= end <= backup_count, 0 <= start <= backup_count
-  require every backup in 0..backup_count {
-    Int(runs.covers(more, backup)) == Int(runs.covers(fewer, backup)) + Int(first <= backup < end)
+  spec other_count = firsts.size - 2
+
+  require first <= end <= other_count, 0 <= start <= other_count
+  require every other in 0..other_count {
+    Int(has_other(more, firsts, other))
+      == Int(has_other(fewer, firsts, other)) + Int(first <= other < end)
   }
 
-  decreases backup_count - start
-  claim count_from(more, start, backup_count)
-    == count_from(fewer, start, backup_count) + max(end - max(first, start), 0)
+  decreases other_count - start
 
-  if start < backup_count {
-    counts_add_up(fewer, more, first, end, start + 1, backup_count)
-  }
+  claim count_from(more, firsts, start)
+    == count_from(fewer, firsts, start) + max(end - max(first, start), 0)
+
+  if start < other_count { counts_add_up(fewer, more, firsts, first, end, start + 1) }
 }
 
 proof fn run_is_added(
   chunks: [Chunk],
   backup_count: Int,
+  firsts: [Size],
   longest: [Size],
   set: [Run],
   start: Size,
   length: Size,
 ) {
-  spec more = with_run(set, start, length)
+  spec more = with_run(set, firsts, start, length)
 
-  require are_valid(chunks, backup_count), are_limits(longest, backup_count)
-  require is_laid_out(set, longest, start), start < backup_count, length <= longest[start]
+  require are_valid(chunks, backup_count), are_limits(firsts, longest, backup_count)
+  require is_laid_out(set, firsts, longest, start), start < longest.size, length <= longest[start]
 
-  claim is_laid_out(more, longest, start + length + 1)
+  claim is_laid_out(more, firsts, longest, start + length + 1)
   claim freed_bytes(chunks, more)
-    == freed_bytes(chunks, set) + bytes_between(chunks, start, start + length)
+    == freed_bytes(chunks, set) + run_bytes(chunks, firsts, start, length)
   claim freed_bytes(chunks, more) <= total_size(chunks)
-  claim count_from(more, 0, backup_count) == count_from(set, 0, backup_count) + length
+  claim count_from(more, firsts, 0) == count_from(set, firsts, 0) + length
 
-  if length > 0 {
+  (first, end) = (firsts[start], firsts[start + length + 1] - 1)
+  prove every backup: Int {
+    runs.covers(more, backup) == (runs.covers(set, backup) or first <= backup < end)
+  }
+
+  prove is_other(firsts, first - 1)
+  prove has_going(more, firsts, end)
+  counts_add_up(set, more, firsts, start, start + length, 0)
+  if first < end {
+    prove keeps_to_limits(more[set.size], firsts, longest)
     apart_runs_add_up(chunks, backup_count, more, set.size)
     run_frees_between(chunks, backup_count, more[set.size])
-    counts_add_up(set, more, start, start + length, 0, backup_count)
   }
 }
 
-spec fn is_reached(chunks: [Chunk], longest: [Size], freed: Int) -> Bool {
+spec fn is_reached(chunks: [Chunk], firsts: [Size], longest: [Size], freed: Int) -> Bool {
   any set: List<Run> {
-    is_laid_out(set, longest, longest.size) and freed_bytes(chunks, set) == freed
+    is_laid_out(set, firsts, longest, longest.size) and freed_bytes(chunks, set) == freed
   }
 }
 
 // A length for the first run that gives most_among's result.
 spec fn length_for_most(
   chunks: [Chunk],
+  firsts: [Size],
   longest: [Size],
   start: Int,
   shortest: Int,
   tried: Int,
 ) -> Int {
-  require start < longest.size, 0 <= shortest < tried, are_valid(chunks, longest.size - 1)
+  require start < longest.size, 0 <= shortest < tried, are_valid(chunks, backups_in(firsts))
 
   claim shortest <= result < tried
-  claim most_among(chunks, longest, start, shortest, tried)
-    == bytes_between(chunks, start, start + result) + most_from(chunks, longest, start + result + 1)
+  claim most_among(chunks, firsts, longest, start, shortest, tried)
+    == run_bytes(chunks, firsts, start, result)
+      + most_from(chunks, firsts, longest, start + result + 1)
 
   if tried - 1 > shortest
-      and most_among(chunks, longest, start, shortest, tried - 1)
-        == most_among(chunks, longest, start, shortest, tried) {
-    length_for_most(chunks, longest, start, shortest, tried - 1)
+      and most_among(chunks, firsts, longest, start, shortest, tried - 1)
+        == most_among(chunks, firsts, longest, start, shortest, tried) {
+    length_for_most(chunks, firsts, longest, start, shortest, tried - 1)
   } else {
     tried - 1
   }
@@ -168,85 +296,114 @@ spec fn length_for_most(
 proof fn most_is_reached(
   chunks: [Chunk],
   backup_count: Int,
+  firsts: [Size],
   longest: [Size],
   earlier: [Run],
   start: Size,
 ) {
-  require are_valid(chunks, backup_count), are_limits(longest, backup_count)
-  require is_laid_out(earlier, longest, start), earlier.size <= min(start, backup_count)
+  require are_valid(chunks, backup_count), are_limits(firsts, longest, backup_count)
+  require is_laid_out(earlier, firsts, longest, start), earlier.size <= start
 
-  decreases max(backup_count - start, 0)
+  decreases longest.size - start
   claim is_reached(
     chunks,
+    firsts,
     longest,
-    freed_bytes(chunks, earlier) + most_from(chunks, longest, start),
+    freed_bytes(chunks, earlier) + most_from(chunks, firsts, longest, start),
   )
 
-  if start < backup_count {
+  if start < longest.size {
     shortest = if longest[start + longest[start]] == 0 { longest[start] } else { 0 }
-    length = length_for_most(chunks, longest, start, shortest, longest[start] + 1)
-    run_is_added(chunks, backup_count, longest, earlier, start, length)
+    length = length_for_most(chunks, firsts, longest, start, shortest, longest[start] + 1)
+    run_is_added(chunks, backup_count, firsts, longest, earlier, start, length)
     most_is_reached(
       chunks,
       backup_count,
+      firsts,
       longest,
-      with_run(earlier, start, length),
+      with_run(earlier, firsts, start, length),
       start + length + 1,
     )
   }
 }
 
 // So a table that's as wide as the history has a set for any amount that's within reach.
-proof fn some_count_frees_most(chunks: [Chunk], backup_count: Int, longest: [Size]) {
-  require are_valid(chunks, backup_count), are_limits(longest, backup_count)
+proof fn some_count_frees_most(
+  chunks: [Chunk],
+  backup_count: Int,
+  firsts: [Size],
+  longest: [Size],
+) {
+  require are_valid(chunks, backup_count), are_limits(firsts, longest, backup_count)
 
-  claim is_reached(chunks, longest, most_from(chunks, longest, 0))
-  claim any count in 0..=backup_count {
-    best_from(chunks, longest, 0, count) >= most_from(chunks, longest, 0)
+  claim is_reached(chunks, firsts, longest, most_from(chunks, firsts, longest, 0))
+  claim any count in 0..longest.size {
+    best_from(chunks, firsts, longest, 0, count) >= most_from(chunks, firsts, longest, 0)
   }
 
   nothing_is_freed(chunks, backup_count)
-  most_is_reached(chunks, backup_count, longest, [], 0)
+  most_is_reached(chunks, backup_count, firsts, longest, [], 0)
   prove every set: List<Run> {
-    if is_laid_out(set, longest, longest.size) {
-      freed_bytes(chunks, set) <= best_from(chunks, longest, 0, count_from(set, 0, backup_count))
+    if is_laid_out(set, firsts, longest, longest.size) {
+      freed_bytes(chunks, set) <= best_from(chunks, firsts, longest, 0, count_from(set, firsts, 0))
     }
   } by {
-    laid_out_is_within(set, longest)
-    tables_bound_set(chunks, backup_count, longest, set)
+    laid_out_is_within(set, firsts, longest)
+    tables_bound_set(chunks, backup_count, firsts, longest, set)
   }
 }
 
-proof fn laid_out_is_within(set: [Run], longest: [Size]) {
-  require are_limits(longest, longest.size - 1), is_laid_out(set, longest, longest.size)
+proof fn laid_out_is_within(set: [Run], firsts: [Size], longest: [Size]) {
+  require are_limits(firsts, longest, backups_in(firsts)),
+    is_laid_out(set, firsts, longest, longest.size)
 
-  claim is_within(set, longest)
+  claim is_within(set, firsts, longest)
 
   prove every run in set { not runs.covers(set, run.last + 1) }
+  prove every start in 0..longest.size {
+    next_kept(set, firsts, start) <= start + longest[start]
+  } by {
+    run_is_unbroken(set, firsts, start)
+    prove every run in set {
+      if run.first < firsts[start + 1] { run.last + 1 < firsts[start + longest[start] + 1] }
+    }
+  }
 }
 
-proof fn tables_bound_set(chunks: [Chunk], backup_count: Int, longest: [Size], set: [Run]) {
+proof fn tables_bound_set(
+  chunks: [Chunk],
+  backup_count: Int,
+  firsts: [Size],
+  longest: [Size],
+  set: [Run],
+) {
   require are_valid(chunks, backup_count),
-    are_limits(longest, backup_count),
-    is_within(set, longest)
+    are_limits(firsts, longest, backup_count),
+    is_within(set, firsts, longest)
 
-  claim freed_bytes(chunks, set) <= most_from(chunks, longest, 0)
-  claim freed_bytes(chunks, set) <= best_from(chunks, longest, 0, count_from(set, 0, backup_count))
+  claim freed_bytes(chunks, set) <= most_from(chunks, firsts, longest, 0)
+  claim freed_bytes(chunks, set)
+    <= best_from(chunks, firsts, longest, 0, count_from(set, firsts, 0))
 
-  no_set_beats_most(chunks, backup_count, longest, set, 0)
-  no_set_beats_best(chunks, backup_count, longest, set, 0)
+  no_set_beats_most(chunks, backup_count, firsts, longest, set, 0)
+  no_set_beats_best(chunks, backup_count, firsts, longest, set, 0)
 }
 
-proof fn tables_bound_every_set(chunks: [Chunk], backup_count: Int, longest: [Size]) {
-  require are_valid(chunks, backup_count), are_limits(longest, backup_count)
+proof fn tables_bound_every_set(
+  chunks: [Chunk],
+  backup_count: Int,
+  firsts: [Size],
+  longest: [Size],
+) {
+  require are_valid(chunks, backup_count), are_limits(firsts, longest, backup_count)
 
   claim every set: List<Run> {
-    if is_within(set, longest) {
-      freed_bytes(chunks, set) <= most_from(chunks, longest, 0)
+    if is_within(set, firsts, longest) {
+      freed_bytes(chunks, set) <= most_from(chunks, firsts, longest, 0)
         and freed_bytes(chunks, set)
-          <= best_from(chunks, longest, 0, count_from(set, 0, backup_count))
+          <= best_from(chunks, firsts, longest, 0, count_from(set, firsts, 0))
     }
   } by {
-    tables_bound_set(chunks, backup_count, longest, set)
+    tables_bound_set(chunks, backup_count, firsts, longest, set)
   }
 }
