@@ -2,6 +2,7 @@
 // mention freed_bytes, so they would catch a mistake in how it states the rule.
 
 import ./forecaster { Forecaster, Run }
+import ./runs
 
 // No space is promised that a surviving backup still needs.
 pub proof fn a_kept_backup_keeps_its_bytes(backups: Forecaster, deleted: [Run], kept: Size) {
@@ -34,8 +35,9 @@ pub proof fn a_plan_matches_its_price(
   wanted: Int,
   protected: [Int],
   gap_limit: Int?,
+  going: [Int],
 ) {
-  claim if backups.plan(wanted, protected, gap_limit) returns :delete(deletion) {
+  claim if backups.plan(wanted, protected, gap_limit, going) returns :delete(deletion) {
     backups.freed_by_all(deletion.runs) == deletion.freed
   }
 }
@@ -46,9 +48,11 @@ pub proof fn asking_for_the_most_gets_a_plan(
   wanted: Int,
   protected: [Int],
   gap_limit: Int?,
+  going: [Int],
 ) {
-  claim if backups.plan(wanted, protected, gap_limit) returns :out_of_reach(most) and most > 0 {
-    backups.plan(most, protected, gap_limit) is :delete(deletion) and deletion.freed == most
+  claim if backups.plan(wanted, protected, gap_limit, going) returns :out_of_reach(most)
+      and (most > 0 or not going.is_empty()) {
+    backups.plan(most, protected, gap_limit, going) is :delete(deletion) and deletion.freed == most
   }
 }
 
@@ -62,5 +66,66 @@ pub proof fn a_plan_loses_no_more_than_a_suggestion(
     backups.plan(wanted, protected) is :delete(deletion)
       and forecaster.deleted_count(deletion.runs, backups.backup_count)
         <= forecaster.deleted_count([run], backups.backup_count)
+  }
+}
+
+// The restore points before `end` that a set gives up, and that would otherwise have been kept.
+spec fn others_lost(set: [Run], going: [Int], end: Int) -> Int {
+  range_list(0, end).count(backup => runs.covers(set, backup) and not going.has(backup))
+}
+
+proof fn going_backups_are_a_fixed_cost(going: [Int], end: Size) {
+  claim every set: List<Run> {
+    if forecaster.includes_all(set, going) {
+      forecaster.deleted_count(set, end)
+        == others_lost(set, going, end) + range_list(0, end).count(backup => going.has(backup))
+    }
+  }
+}
+
+// No other way of freeing that much would have spared more of the backups that weren't going.
+pub proof fn a_plan_loses_the_fewest_other_backups(
+  backups: Forecaster,
+  wanted: Int,
+  protected: [Int],
+  gap_limit: Int?,
+  going: [Int],
+  rival: List<Run>,
+) {
+  spec count = backups.backup_count
+
+  require forecaster.is_allowed(rival, count, protected, gap_limit)
+  require forecaster.includes_all(rival, going)
+  require every run in rival { 0 <= run.first <= run.last < count }
+
+  claim if backups.plan(wanted, protected, gap_limit, going) returns :delete(deletion)
+      and backups.freed_by_all(rival) >= wanted {
+    others_lost(deletion.runs, going, count) <= others_lost(rival, going, count)
+  } by {
+    going_backups_are_a_fixed_cost(going, count)
+  }
+}
+
+// No restore point is given up for nothing. `going_runs` is the going backups, as runs.
+pub proof fn going_backups_that_free_enough_cost_no_others(
+  backups: Forecaster,
+  wanted: Int,
+  protected: [Int],
+  gap_limit: Int?,
+  going: [Int],
+  going_runs: List<Run>,
+) {
+  spec count = backups.backup_count
+
+  require every run in going_runs { 0 <= run.first <= run.last < count }
+  require every backup: Int { runs.covers(going_runs, backup) == going.has(backup) }
+  require not going.is_empty()
+
+  claim if backups.plan(wanted, protected, gap_limit, going) returns plan
+      and backups.freed_by_all(going_runs) >= wanted {
+    plan is :delete(deletion) and others_lost(deletion.runs, going, count) == 0
+  } by {
+    prove forecaster.is_allowed(going_runs, count, protected, gap_limit)
+    a_plan_loses_the_fewest_other_backups(backups, wanted, protected, gap_limit, going, going_runs)
   }
 }
