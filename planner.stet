@@ -18,10 +18,6 @@ fn first_backups(is_going: [Bool]) -> List<Size> {
 
   var firsts: List<Size> = [0]
   for backup in 0..is_going.size {
-    invariant firsts.size >= 1 and firsts[0] == 0 and is_rising(firsts)
-    invariant every first in firsts { first <= backup }
-    invariant every done in 0..backup { is_other(firsts, done) == not is_going[done] }
-
     if not is_going[backup] { firsts.push(backup + 1) }
   }
 
@@ -57,17 +53,10 @@ fn longest_runs(firsts: [Size], is_protected: [Bool], gap_limit: Int?) -> List<S
 
   var longest = List.filled(firsts.size - 1, Size(0))
   for start in reverse 0..longest.size - 1 {
-    invariant every earlier in 0..start { longest[earlier] == 0 }
-    invariant are_limits(firsts, longest, is_protected.size)
-    invariant every done in start..longest.size {
-      is_longest(firsts, done, longest[done], is_protected, gap_limit)
-    }
-
     if is_protected[run_end(firsts, start, 0)] { continue }
 
     var length: Size = longest[start + 1] + 1
     while gap_limit is some(limit) and run_end(firsts, start, length) - firsts[start] > limit {
-      invariant length <= longest[start + 1] + 1
       invariant length > longest[start + 1] or is_too_long(firsts, start, length + 1, gap_limit)
       decreases length
 

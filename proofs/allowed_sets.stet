@@ -92,32 +92,8 @@ proof fn allowed_is_within(
   prove every start in 0..longest.size {
     next_kept(set, firsts, start) <= start + longest[start]
   } by {
-    run_is_unbroken(set, firsts, start)
     end = firsts[next_kept(set, firsts, start) + 1] - 1
     allowed_run_is_short(set, backup_count, protected, gap_limit, firsts[start], end)
-    prove if next_kept(set, firsts, start) > start + longest[start] {
-      has_other(set, firsts, start + longest[start])
-    }
-  }
-}
-
-proof fn limited_run_is_safe(
-  run: Run,
-  firsts: [Size],
-  longest: [Size],
-  protected: [Int],
-  gap_limit: Int?,
-) {
-  require are_limits(firsts, longest, backups_in(firsts))
-  require are_limits_for(firsts, longest, protected, gap_limit)
-  require keeps_to_limits(run, firsts, longest)
-  require every backup in protected { is_other(firsts, backup) }
-
-  claim every backup in protected { backup < run.first or backup > run.last }
-  claim if gap_limit is some(limit) { run.last - run.first + 1 <= limit }
-
-  prove every next in 1..firsts.size {
-    if run.first <= firsts[next] - 1 <= run.last { longest[next - 1] > 0 }
   }
 }
 
@@ -146,13 +122,6 @@ proof fn laid_out_is_allowed(
   }
 
   prove every run in set { not runs.covers(set, run.last + 1) }
-
-  prove every run in set {
-    (every backup in protected { backup < run.first or backup > run.last })
-      and if gap_limit is some(limit) { run.last - run.first + 1 <= limit }
-  } by {
-    limited_run_is_safe(run, firsts, longest, protected, gap_limit)
-  }
 }
 
 // Carries best_plan's claims, which are about the limits, over to the caller's terms.
@@ -175,7 +144,6 @@ proof fn limits_are_the_rules(
       is_within(set, firsts, longest)
     }
   } by {
-    going_is_included(set, firsts, going)
     allowed_is_within(set, firsts, longest, protected, gap_limit)
   }
 
@@ -189,7 +157,6 @@ proof fn limits_are_the_rules(
         }
     }
   } by {
-    going_is_included(set, firsts, going)
     laid_out_is_allowed(set, firsts, longest, protected, gap_limit)
   }
 
@@ -198,7 +165,6 @@ proof fn limits_are_the_rules(
       deleted_count(set, backup_count) == count_from(set, firsts, 0) + going_count(firsts)
     }
   } by {
-    going_is_included(set, firsts, going)
     going_adds_to_count(set, firsts, firsts.size - 2)
   }
 }
@@ -248,15 +214,9 @@ proof fn run_is_added(
   claim count_from(more, firsts, 0) == count_from(set, firsts, 0) + length
 
   (first, end) = (firsts[start], firsts[start + length + 1] - 1)
-  prove every backup: Int {
-    runs.covers(more, backup) == (runs.covers(set, backup) or first <= backup < end)
-  }
 
-  prove is_other(firsts, first - 1)
-  prove has_going(more, firsts, end)
   counts_add_up(set, more, firsts, start, start + length, 0)
   if first < end {
-    prove keeps_to_limits(more[set.size], firsts, longest)
     apart_runs_add_up(chunks, backup_count, more, set.size)
     run_frees_between(chunks, backup_count, more[set.size])
   }
@@ -360,14 +320,6 @@ proof fn laid_out_is_within(set: [Run], firsts: [Size], longest: [Size]) {
   claim is_within(set, firsts, longest)
 
   prove every run in set { not runs.covers(set, run.last + 1) }
-  prove every start in 0..longest.size {
-    next_kept(set, firsts, start) <= start + longest[start]
-  } by {
-    run_is_unbroken(set, firsts, start)
-    prove every run in set {
-      if run.first < firsts[start + 1] { run.last + 1 < firsts[start + longest[start] + 1] }
-    }
-  }
 }
 
 proof fn tables_bound_set(

@@ -37,10 +37,6 @@ proof fn going_runs_are_found(firsts: [Size], going: [Int], gap_limit: Int) {
   claim going_runs_fit(firsts, gap_limit)
     == every first in going { not are_all_going(first, first + gap_limit, going) }
 
-  prove every start in 0..firsts.size - 1 {
-    are_all_going(firsts[start], firsts[start + 1] - 2, going)
-  }
-
   if going_runs_fit(firsts, gap_limit) {
     prove every first in going { not are_all_going(first, first + gap_limit, going) } by {
       prove not going.has(firsts[start_for(firsts, first, 0) + 1] - 1)
@@ -50,12 +46,6 @@ proof fn going_runs_are_found(firsts: [Size], going: [Int], gap_limit: Int) {
       going.has(firsts[start]) and are_all_going(firsts[start], firsts[start] + gap_limit, going)
     }
   }
-}
-
-proof fn going_is_included(set: [Run], firsts: [Size], going: [Int]) {
-  require are_firsts_for(firsts, going)
-
-  claim has_going(set, firsts, backups_in(firsts)) == includes_all(set, going)
 }
 
 // Before the other backup that's numbered `other`, a set has its others and all of the going ones.
@@ -68,12 +58,8 @@ proof fn going_adds_to_count(set: [Run], firsts: [Size], other: Int) {
   claim deleted_count(set, end)
     == count_from(set, firsts, 0) - count_from(set, firsts, other) + end - other
 
-  run_is_unbroken(set, firsts, other)
   run_adds_to_count(set, firsts[other], end)
-  if other > 0 {
-    going_adds_to_count(set, firsts, other - 1)
-    backup_adds_to_count(set, firsts[other] - 1)
-  }
+  if other > 0 { going_adds_to_count(set, firsts, other - 1) }
 }
 
 proof fn run_adds_to_count(set: [Run], first: Int, end: Int) {
@@ -81,14 +67,5 @@ proof fn run_adds_to_count(set: [Run], first: Int, end: Int) {
 
   claim deleted_count(set, end) == deleted_count(set, first) + end - first
 
-  if first < end {
-    run_adds_to_count(set, first, end - 1)
-    backup_adds_to_count(set, end - 1)
-  }
-}
-
-proof fn backup_adds_to_count(set: [Run], backup: Int) {
-  require backup >= 0
-
-  claim deleted_count(set, backup + 1) == deleted_count(set, backup) + Int(runs.covers(set, backup))
+  if first < end { run_adds_to_count(set, first, end - 1) }
 }

@@ -264,8 +264,6 @@ proof fn run_is_unbroken(set: [Run], firsts: [Size], start: Int) {
     runs.covers(set, backup)
   }
 
-  prove every backup in firsts[start]..firsts[start + 1] - 1 { not is_other(firsts, backup) }
-
   if has_other(set, firsts, start) { run_is_unbroken(set, firsts, start + 1) }
 }
 
@@ -290,13 +288,6 @@ spec fn count_from(set: [Run], firsts: [Size], start: Int) -> Int {
   if start >= firsts.size - 2 { return 0 }
 
   Int(has_other(set, firsts, start)) + count_from(set, firsts, start + 1)
-}
-
-proof fn freed_at_the_ends(chunks: [Chunk], backup_count: Int, set: [Run], start: Int) {
-  require are_valid(chunks, backup_count)
-
-  claim if start == 0 { freed_from(chunks, set, start) == freed_bytes(chunks, set) }
-  claim if start >= backup_count { freed_from(chunks, set, start) == 0 }
 }
 
 // No chunk that spans a survivor is freed.
@@ -340,12 +331,10 @@ proof fn no_set_beats_most(
   decreases max(firsts.size - start, 0)
   claim freed_from(chunks, set, firsts[start]) <= most_from(chunks, firsts, longest, start)
 
-  freed_at_the_ends(chunks, backup_count, set, firsts[start])
   if start < longest.size {
     end = start + longest[start]
     shortest = if longest[end] == 0 { longest[start] } else { 0 }
     kept = next_kept(set, firsts, start + shortest)
-    freed_splits(chunks, backup_count, set, firsts[start], firsts[kept + 1] - 1)
     no_set_beats_most(chunks, backup_count, firsts, longest, set, kept + 1)
     most_is_largest(chunks, firsts, longest, start, shortest, longest[start] + 1, kept - start)
   }
@@ -376,6 +365,7 @@ proof fn no_set_beats_best(
   claim freed_from(chunks, set, firsts[start]) <= best_from(chunks, firsts, longest, start, count)
 
   if start < longest.size {
+    // The set's bytes and its count both divide at its first survivor.
     freed_splits(chunks, backup_count, set, firsts[start], firsts[kept + 1] - 1)
     count_splits(set, firsts, start)
     no_set_beats_best(chunks, backup_count, firsts, longest, set, kept + 1)

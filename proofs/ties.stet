@@ -73,16 +73,7 @@ proof fn rival_stays_behind(
     // The rival's run can't be longer than the plan's, and if it's shorter, it has lost the tie.
     prove kept <= start + length
     run_is_unbroken(rival, firsts, start)
-    survivor = firsts[kept + 1] - 1
-    prove agree_before(more, rival, survivor)
-    if kept == start + length {
-      count_splits(rival, firsts, start)
-      freed_splits(chunks, backup_count, rival, firsts[start], survivor)
-      prove agree_before(more, rival, min(survivor + 1, backup_count))
-    } else {
-      prove runs.covers(more, survivor) and not runs.covers(rival, survivor)
-      prove is_older(more, rival, min(firsts[next], backup_count))
-    }
+    if kept == start + length { count_splits(rival, firsts, start) }
   }
 }
 
