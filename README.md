@@ -37,11 +37,11 @@ demo/main.stet is a longer example: `stet build demo/main.stet -o tmp/demo && tm
 | `freed_by(run)` | The bytes that deleting a run would free. |
 | `freed_by_all(runs)` | The same for several runs. Use it instead of adding up prices, which is wrong for runs that touch or overlap. |
 | `suggest(wanted, protected)` | The shortest run that frees at least `wanted` bytes and includes no protected backup. A tie goes to the oldest. If `wanted` is 0 or less, the answer is `:not_needed`. |
-| `plan(wanted, protected, gap_limit)` | The fewest backups that free at least `wanted` bytes, in any number of runs. The gap limit is optional. See "Planning a deletion". |
+| `plan(wanted, protected, gap_limit, going)` | The fewest backups that free at least `wanted` bytes, in any number of runs. The gap limit is optional, and so is the list of backups that are going anyway. See "Planning a deletion". |
 | `bytes_in(firsts, lasts)` | The bytes of the chunks that begin in one run and end in another. For example, backup b holds those that begin in 0 to b and end in b to the newest. |
 | `backup_count`, `total_bytes`, `memory_bytes()` | The number of backups, the size of all the chunks, and the size of the forecaster's own tables. |
 
-A call fails with `Invalid` for a backup that doesn't exist, a `first` that's after its `last`, a negative size, chunks that total more than 2^63 - 1 bytes, or a gap limit below 1.
+A call fails with `Invalid` for a backup that doesn't exist, a `first` that's after its `last`, a negative size, chunks that total more than 2^63 - 1 bytes, a gap limit below 1, a backup that's both going and protected, or more going backups in a row than the gap limit.
 
 ## Planning a deletion
 Ask for a plan when you want to lose as few restore points as you can, when protected backups are scattered through the history, or when you don't want a long gap. A suggestion is one run, so it stops at the first protected backup. Ask for a suggestion when the deletion has to be one run, or when you need an answer in microseconds.
@@ -75,6 +75,22 @@ A set of backups is allowed if none of them is protected, and no more than `gap_
 - `:not_needed` means that `wanted` is 0 or less.
 - `:out_of_reach` has the most that any allowed set frees. If that's above 0, asking for it gets a plan.
 
+### Backups that are going anyway
+If some backups have expired or have to be erased, list them as `going`, in any order and with any repeats. The plan then deletes those, and the fewest others that bring the total up to `wanted`. Don't take their price off `wanted`: the plan's runs and bytes are those of the whole deletion.
+
+```stet
+// With the same eight backups. Without the list, the plan for 700 bytes deletes 1 and 2.
+if backups.plan(700, protected: [0, 3, 7], going: [4, 5]) is :delete(deletion) {
+  for run in deletion.runs { Console.print("{run.first} to {run.last}") }  // 4 to 6
+  Console.print("frees {deletion.freed}")  // frees 1400
+}
+```
+
+- If the going backups free enough alone, the plan is just those. So while any is going, the answer is never `:not_needed`.
+- The most in `:out_of_reach` is for the allowed sets that have all of the going backups, and asking for it gets a plan even if it's 0.
+- Going backups count toward the gap limit, so a list can make that most smaller.
+- A list never overrides protection or the gap limit. The call fails with `:going_but_protected(backup)` for a backup that's on both lists, and with `:going_over_gap_limit(run)` if the going backups alone make too long a run. Change a list or raise the limit, and ask again.
+
 ## How it works
 A chunk is the point (first, last) on a grid, and chunks with the same span share one point. A weighted wavelet tree totals any rectangle of that grid, and nothing is rounded. That code is in grid/.
 - Its root divides the points into bands by their last backup, and has a sampled sum and position for each band and first backup.
@@ -83,7 +99,7 @@ A chunk is the point (first, last) on a grid, and chunks with the same span shar
 
 With n backups, a price takes O(log n) time and a suggestion O(n log n) at worst, however many chunks there are. A forecaster's memory grows with the number of different spans, plus 16 bytes for each backup. Building takes about 64 for each backup, and a backup at which many chunks begin has a list of 256 bytes or more. A builder also makes a table of 2n² bytes to count in, once it has seen n²/256 chunks. With over 6,000 backups, it waits until its lists of spans take nearly that much, and then keeps both.
 
-A plan is worked out from the prices of runs, by dynamic programming (planner.stet). For each backup and each count, a table has the most that deleting that many of the backups from there on can free. The table lasts only for the call, so building does nothing for it.
+A plan is worked out from the prices of runs, by dynamic programming (planner.stet). For each backup and each count, a table has the most that deleting that many of the backups from there on can free. Going backups have no rows and aren't counted, but a run's price includes those that it touches. The table lasts only for the call, so building does nothing for it.
 
 ## Speed
 These were measured on one core of a shared virtual Xeon, where times vary by a fifth from run to run.
@@ -125,7 +141,7 @@ bench/plan.stet spreads its spans in the same way, and protects the newest backu
 
 To repeat a row: `stet build bench/plan.stet -o tmp/plan && tmp/plan 3650 100000000 100 31`.
 
-Say that a plan deletes k of n backups, and protection or the limit keeps runs to r. However many chunks there are:
+Say that a plan deletes k of n backups, leaving any going ones out of both numbers, and protection or the limit keeps runs to r. However many chunks there are:
 - It takes O(n k min(k, r)) steps. So twice the history makes the largest plan take four times as long if runs are short. If they aren't, it takes eight times the steps, and each is slower once the table outgrows the processor's cache.
 - Its table takes up to 32nk bytes, and never much more than 4n². So twice the history needs up to four times the memory. Nothing limits that: deleting 931 of a million backups took 9 GB and seven minutes.
 - It first finds the most that can be freed, which is all that `:out_of_reach` needs. That takes no table, and n prices, or up to nr with a gap limit. It was 1 ms for 3,650 backups and a limit of 31.
@@ -147,12 +163,13 @@ Suggestions:
 
 Plans:
 - A plan never deletes a protected backup, or more backups in a row than the gap limit.
+- It deletes every going backup. If those free enough alone, it deletes no others.
 - Its runs are made of backups that exist, oldest first, with a survivor between each and the next.
 - It frees exactly the bytes that it says, which are the wanted amount or more. `freed_by_all` gives the same figure for its runs.
-- If something is wanted and any allowed set frees that much, there's a plan, and no such set is smaller, or as small and older.
-- The figure in `:out_of_reach` is below the wanted amount. Some allowed set frees just that, and none frees more. If it's above 0, asking for it gets a plan.
-- The answer is `:not_needed` exactly when the wanted amount is 0 or less.
-- With no gap limit, there's a plan whenever there's a suggested run, and it deletes no more backups.
+- If something is wanted or going, and any allowed set with the going backups frees enough, there's a plan. No such set has fewer other backups, or as few and is older.
+- The figure in `:out_of_reach` is below the wanted amount. Some allowed set with the going backups frees just that, and none frees more. If it's above 0 or a backup is going, asking for it gets a plan.
+- The answer is `:not_needed` exactly when the wanted amount is 0 or less and no backup is going.
+- With no gap limit and no going backups, there's a plan whenever there's a suggested run, and it deletes no more backups.
 
 Failures and panics:
 - `Forecaster.new`, `add`, `freed_by`, `freed_by_all`, `bytes_in`, `suggest` and `plan` fail for exactly the invalid input listed above, and a refused chunk leaves its builder as it was.
@@ -166,7 +183,7 @@ The claims are stated as plain sums over the chunks, at the top of forecaster.st
 They can't tell whether the chunks that you give are true of your backups. A chunk that's given twice counts twice.
 
 ## What's checked at run time
-`stet add` reports three guards and one `panic`, all in building. The guards are on counts of chunks and entries, which would take about 2^63 chunks to overflow. The panic is for a forecaster of over 2^56 entries. It also reports two loops that may not end. Those are in the planner, and `stet prove` shows that they do.
+`stet add` reports three guards and one `panic`, all in building. The guards are on counts of chunks and entries, which would take about 2^63 chunks to overflow. The panic is for a forecaster of over 2^56 entries. It also reports one loop that may not end. That's in the planner, and `stet prove` shows that it does.
 
 Nothing limits `backup_count`, so one that's too large for the machine runs out of memory in `new` or `build`. It's a `Size`, so a negative one panics at your call. Neither is an `Invalid`, so check a count that comes from outside.
 
@@ -175,4 +192,4 @@ Nothing limits `backup_count`, so one that's too large for the machine runs out 
 - The wording of each `Invalid`'s message.
 - The choices that affect only speed and memory: when a table is made, how often a list is merged, when a heavy cell is cut, that no cell is stored twice, how tall a band is, how far the search steps, and how wide a plan's table is. The times and memory above are measured or reasoned, and not proved.
 
-The tests also check what's proved, in case a claim says the wrong thing. They compare each layer of grid/ with plain sums, and the whole package with a model that looks at every chunk and tries every run and every set (tests/model.tests). test/ten_years.stet checks all 6.7 million runs of 3,650 backups, and test/many_chunks.stet checks crowded and sparse histories of up to 4 million chunks. test/long_plans.sh checks the largest plans for 365 and 3,650 backups, and holds them to the time limits in NOTES.md.
+The tests also check what's proved, in case a claim says the wrong thing. They compare each layer of grid/ with plain sums, and the whole package with a model that looks at every chunk and tries every run and every set (tests/model.tests). test/ten_years.stet checks all 6.7 million runs of 3,650 backups, and test/many_chunks.stet checks crowded and sparse histories of up to 4 million chunks. test/long_plans.sh checks the largest plans for 365 and 3,650 backups, with and without going ones, and holds them to the time limits in NOTES.md.

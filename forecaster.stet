@@ -34,7 +34,7 @@ pub data Deletion { runs: List<Run>, freed: Int }
 pub type Plan =
   | delete(Deletion)
   | not_needed         // The wanted amount was zero or less, and no backup is going.
-  | out_of_reach(Int)  // No allowed set frees that much. This is the most that one does.
+  | out_of_reach(Int)  // No allowed set with the going backups frees that much. This is the most.
 
 pub type Invalid =
   | no_such_backup(Int)

@@ -27,8 +27,14 @@ fn print_suggestion(backups: Forecaster, wanted: Int, protected: [Int]) {
   Console.print("  keeping {protected.map(backup => nights[backup]).join(", ")}: {advice}")
 }
 
-fn print_plan(backups: Forecaster, wanted: Int, protected: [Int], gap_limit: Int) {
-  advice = match backups.plan(wanted, protected, gap_limit) {
+fn print_plan(
+  backups: Forecaster,
+  wanted: Int,
+  protected: [Int],
+  gap_limit: Int,
+  going: [Int] = [],
+) {
+  advice = match backups.plan(wanted, protected, gap_limit, going) {
     :delete(deletion) => {
       runs = deletion.runs.map(run => "{nights[run.first]} to {nights[run.last]}")
       "delete {runs.join(" and ")}, which frees {deletion.freed.with_commas()} bytes"
@@ -59,4 +65,8 @@ fn main() {
   Console.print("To free {half.with_commas()} bytes in several runs, keeping Thu and Sun:")
   print_plan(backups, half, protected: [3, 6], gap_limit: 3)
   print_plan(backups, half, protected: [3, 6], gap_limit: 2)
+
+  Console.print("To free {wanted.with_commas()} bytes when Mon and Tue are going, keeping Sun:")
+  print_plan(backups, wanted, protected: [6], gap_limit: 3, going: [0, 1])
+  print_plan(backups, wanted, protected: [6], gap_limit: 2, going: [0, 1])
 }

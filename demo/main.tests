@@ -20,5 +20,8 @@ test "the demo's advice steers around the protected nights" {
     To free 5,274,576 bytes in several runs, keeping Thu and Sun:
       at most 3 in a row: delete Mon to Wed and Fri to Sat, which frees 5,512,288 bytes
       at most 2 in a row: only 3,112,288 bytes can be freed
+    To free 1,549,152 bytes when Mon and Tue are going, keeping Sun:
+      at most 3 in a row: delete Mon to Wed, which frees 2,412,288 bytes
+      at most 2 in a row: delete Mon to Tue and Fri to Sat, which frees 3,112,288 bytes
     """
 }
