@@ -158,7 +158,7 @@ Prices and totals:
 Suggestions:
 - A suggested run never includes a protected backup.
 - It's made of backups that exist, and really frees the wanted amount or more.
-- If something is wanted and any unprotected run frees that much, a run is suggested, and no such run is shorter, or as short and older.
+- If the wanted amount is above 0 and any unprotected run frees that much, the shortest such run is suggested. A tie goes to the oldest.
 - The answer is `:not_needed` exactly when the wanted amount is 0 or less.
 
 Plans:
@@ -166,8 +166,8 @@ Plans:
 - It deletes every going backup. If those free enough alone, it deletes no others.
 - Its runs are made of backups that exist, oldest first, with a survivor between each and the next.
 - It frees exactly the bytes that it says, which are the wanted amount or more. `freed_by_all` gives the same figure for its runs.
-- If something is wanted or going, and any allowed set with the going backups frees enough, there's a plan. No such set has fewer other backups, or as few and is older.
-- The figure in `:out_of_reach` is below the wanted amount. Some allowed set with the going backups frees just that, and none frees more. If it's above 0 or a backup is going, asking for it gets a plan.
+- Besides the going backups, it deletes the fewest that bring the total up to the wanted amount, while keeping to protection and the gap limit. A tie goes to the oldest set.
+- The answer is `:out_of_reach` only when no allowed set that includes the going backups frees enough. Its figure is exactly the most that such a set frees. If that's above 0 or a backup is going, asking for it gets a plan.
 - The answer is `:not_needed` exactly when the wanted amount is 0 or less and no backup is going.
 - With no gap limit and no going backups, there's a plan whenever there's a suggested run, and it deletes no more backups.
 
@@ -178,9 +178,9 @@ Failures and panics:
 - `freed_by` and `bytes_in` never allocate memory.
 - No index, sum or conversion in the package can panic, apart from those under "What's checked at run time".
 
-The claims are stated as plain sums over the chunks, at the top of forecaster.stet. They're proved of the tuned code itself, through the counters, their queue and spills, the cut cells, the root and the levels. Each layer in grid/ says what it needs in a `proved require`, such as that a total fits in an Int or that a level is finished, and its callers have to prove that. Most lemmas are in the two proofs/ folders. The proofs rely on the claims of Stet's standard library. A program that imports the package proves some of them again in its own `stet prove`, which takes about 10 s the first time.
+The claims are stated as plain sums over the chunks, at the top of forecaster.stet. They're proved of the code that really runs, from adding a chunk to giving an answer. Most lemmas are in the two proofs/ folders. The proofs rely on the claims of Stet's standard library. A program that imports the package proves some of them again in its own `stet prove`, which takes about 10 s the first time.
 
-They can't tell whether the chunks that you give are true of your backups. A chunk that's given twice counts twice.
+The proofs can't tell whether the chunks that you give are true of your backups. A chunk that's given twice counts twice.
 
 ## What's checked at run time
 `stet add` reports three guards and one `panic`, all in building. The guards are on counts of chunks and entries, which would take about 2^63 chunks to overflow. The panic is for a forecaster of over 2^56 entries. It also reports one loop that may not end. That's in the planner, and `stet prove` shows that it does.
