@@ -1,7 +1,7 @@
-// The harm that a wrong price or plan would do, ruled out in terms of the public calls. These don't
-// mention freed_bytes, so they would catch a mistake in how it states the rule.
+// The harm that a wrong price or plan would do, ruled out in terms of the public calls. The public
+// claims don't mention freed_bytes, so they would catch a mistake in how it states the rule.
 
-import ./forecaster { Forecaster, Run }
+import ./forecaster { Chunk, Forecaster, Run }
 import ./runs
 
 // No space is promised that a surviving backup still needs.
@@ -127,5 +127,68 @@ pub proof fn going_backups_that_free_enough_cost_no_others(
   } by {
     prove forecaster.is_allowed(going_runs, count, protected, gap_limit)
     a_plan_loses_the_fewest_other_backups(backups, wanted, protected, gap_limit, going, going_runs)
+  }
+}
+
+// A chunk as the store has it. Its backups needn't be in a row, since it may leave and come back.
+pub data StoredChunk { size: Int, holders: List<Int> }
+
+// Whether each stored chunk was given once, with a span that has all of its backups.
+spec fn are_given_as(stored: [StoredChunk], chunks: [Chunk]) -> Bool {
+  stored.size == chunks.size and every at, chunk in chunks {
+    chunk.size == stored[at].size
+      and every backup in stored[at].holders { chunk.first <= backup <= chunk.last }
+  }
+}
+
+// The bytes that no surviving backup holds.
+spec fn really_freed(stored: [StoredChunk], deleted: [Run]) -> Int {
+  stored.sum(chunk => if is_unheld(chunk, deleted) { chunk.size } else { 0 })
+}
+
+spec fn is_unheld(chunk: StoredChunk, deleted: [Run]) -> Bool {
+  every backup in chunk.holders { runs.covers(deleted, backup) }
+}
+
+proof fn spans_never_overstate(stored: [StoredChunk], chunks: [Chunk], deleted: [Run]) {
+  require are_given_as(stored, chunks), every chunk in chunks { chunk.size >= 0 }
+
+  claim forecaster.freed_bytes(chunks, deleted) <= really_freed(stored, deleted)
+
+  if chunks.last() is some(chunk) {
+    spans_never_overstate(stored[..stored.size - 1], chunks[..chunks.size - 1], deleted)
+  }
+}
+
+// No byte is promised that a surviving backup still holds, even if chunks left and came back.
+pub proof fn what_is_promised_is_really_freed(
+  backups: Forecaster,
+  stored: [StoredChunk],
+  wanted: Int,
+  protected: [Int],
+  gap_limit: Int?,
+  going: [Int],
+  priced: Run,
+  all_priced: List<Run>,
+) {
+  require are_given_as(stored, backups.chunks)
+
+  claim if backups.freed_by(priced) returns price { price <= really_freed(stored, [priced]) }
+  claim if backups.freed_by_all(all_priced) returns price {
+    price <= really_freed(stored, all_priced)
+  }
+
+  claim if backups.suggest(wanted, protected) returns :delete(run) {
+    wanted <= really_freed(stored, [run])
+  }
+
+  claim if backups.plan(wanted, protected, gap_limit, going) returns :delete(deletion) {
+    wanted <= deletion.freed <= really_freed(stored, deletion.runs)
+  }
+
+  prove every deleted: List<Run> {
+    forecaster.freed_bytes(backups.chunks, deleted) <= really_freed(stored, deleted)
+  } by {
+    spans_never_overstate(stored, backups.chunks, deleted)
   }
 }
