@@ -17,6 +17,9 @@ The ticket says that a plan includes the going backups, and rule 7 sometimes for
 9. If any allowed set with all of my going backups would do, I get a plan, and no smaller such set, or equally small and older one, would do.
 10. A plan includes the backups that I said are going, and counts each freed byte once.
 11. A plan never costs me more of my other backups than it has to.
+12. If I give my chunks as documented, I'm never promised a byte that a surviving backup still holds, even for a chunk that left and came back.
+
+A chunk that left and came back is given once, from its first backup to its last. Rules 1 to 11 count it as held by every backup in between.
 
 ## Other rules
 - A missed night has no number, so a run's length and a gap limit count backups, and not nights.

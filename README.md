@@ -26,7 +26,11 @@ fn main() {
 }
 ```
 
-Number the backups that exist now from 0, oldest first. `first` and `last` are both inclusive. Give each stored chunk once. A forecaster never changes, so when a backup is made or deleted, renumber and build another.
+Number the backups that exist now from 0, oldest first. `first` and `last` are both inclusive. A forecaster never changes, so when a backup is made or deleted, renumber and build another.
+
+Give each stored chunk once, from the first backup that holds it to the last. That goes for one that left and came back too, as when a file is deleted and later restored: if it's in 0 to 1 and 4 to 5, give it as 0 to 5. A chunk that's given twice counts twice, and promises space that isn't freed.
+
+Such a chunk counts as held by the backups in between. So a price is never too high, but it may be too low: deleting 0 to 1 and 4 to 5 frees that chunk, and is priced without it. An answer may then delete more than it needs to, or be out of reach. Wherever this page says "exact", "shortest" or "fewest", that's for the spans that you gave.
 
 demo/main.stet is a longer example: `stet build demo/main.stet -o tmp/demo && tmp/demo`.
 
@@ -154,6 +158,7 @@ Prices and totals:
 - `freed_by` and `freed_by_all` give the exact total of the chunks whose every backup is deleted, and count each of those once, however the runs touch, overlap or repeat.
 - `bytes_in` gives the exact total of the chunks that begin in one run and end in the other, and `total_bytes` that of all the chunks.
 - A price plus the bytes that any one surviving backup holds is never more than `total_bytes`, and deleting every backup frees all of `total_bytes` (proved.stet).
+- If each stored chunk is given once, with a span that has all of its backups, then no price, suggestion or plan promises more than is really freed, even if chunks left and came back (proved.stet).
 
 Suggestions:
 - A suggested run never includes a protected backup.
@@ -180,7 +185,7 @@ Failures and panics:
 
 The claims are stated as plain sums over the chunks, at the top of forecaster.stet. They're proved of the code that really runs, from adding a chunk to giving an answer. Most lemmas are in the two proofs/ folders. The proofs rely on the claims of Stet's standard library. A program that imports the package proves some of them again in its own `stet prove`, which takes about 10 s the first time.
 
-The proofs can't tell whether the chunks that you give are true of your backups. A chunk that's given twice counts twice.
+The proofs can't tell whether the chunks that you give are true of your backups.
 
 ## What's checked at run time
 `stet add` reports three guards and one `panic`, all in building. The guards are on counts of chunks and entries, which would take about 2^63 chunks to overflow. The panic is for a forecaster of over 2^56 entries. It also reports one loop that may not end. That's in the planner, and `stet prove` shows that it does.

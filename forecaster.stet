@@ -16,7 +16,9 @@ import ./grid/weights { Point, corner_weight, grid_weight, rectangle_weight }
 import ./runs
 import ./search
 
-// A chunk of `size` bytes that's held by every backup from first to last, inclusive, and no other.
+// A stored chunk of `size` bytes, with the first and last backups that hold it. Give it once, even
+// if it left and came back. It counts as held by every backup in between, so a price is then never
+// too high but may be too low, and an answer may delete more than it needs to, or be out of reach.
 pub data Chunk { size: Int, first: Int, last: Int }
 
 // `Run { first, last }` is the backups from first to last, inclusive.
