@@ -1,0 +1,34 @@
+#!/bin/sh
+# Callers copy README.md's example of going backups, so this runs it as it's written there.
+set -e
+mkdir -p tmp
+{
+  cat <<'END'
+import forecaster { Chunk, Forecaster }
+
+fn main() {
+  backups = Forecaster.new(8, [
+    Chunk { size: 9000, first: 0, last: 7 },
+    Chunk { size: 300, first: 1, last: 1 },
+    Chunk { size: 500, first: 1, last: 2 },
+    Chunk { size: 1000, first: 4, last: 6 },
+    Chunk { size: 400, first: 6, last: 6 },
+  ])
+
+  for arg in Env.args() { example(backups, arg.to_int() else panic("not an amount")) }
+}
+
+fn example(backups: Forecaster, amount: Int) {
+END
+  sed -n '/^\/\/ With the same eight backups/,/^```/p' README.md | sed '$d; s/700/amount/; s/^/  /'
+  echo '}'
+} > tmp/readme_going.stet
+stet build tmp/readme_going.stet --dev -o tmp/readme_going
+
+expect() {
+  printed=$(tmp/readme_going "$1" | paste -sd ';' -)
+  [ "$printed" = "$2" ] || { echo "for $1 bytes, it printed '$printed' and not '$2'"; exit 1; }
+}
+
+expect 700 '4 to 6;frees 1400'
+expect 2201 'only 2200 bytes can be freed;4 to 5;frees 0'
