@@ -130,6 +130,26 @@ pub proof fn going_backups_that_free_enough_cost_no_others(
   }
 }
 
+// Whatever else is out of reach, asking for 0 bytes gets the going backups deleted, and no others.
+pub proof fn asking_for_nothing_gets_the_going_backups(
+  backups: Forecaster,
+  protected: [Int],
+  gap_limit: Int?,
+  going: [Int],
+) {
+  require 0 < going.size <= Size.max_items()
+
+  claim if backups.plan(0, protected, gap_limit, going) returns plan {
+    plan is :delete(deletion)
+      and forecaster.includes_all(deletion.runs, going)
+      and others_lost(deletion.runs, going, backups.backup_count) == 0
+  } by {
+    alone = going.map(backup => Run { first: backup, last: backup })
+    prove forecaster.freed_bytes(backups.chunks, alone) >= 0
+    going_backups_that_free_enough_cost_no_others(backups, 0, protected, gap_limit, going, alone)
+  }
+}
+
 // A chunk as the store has it. Its backups needn't be in a row, since it may leave and come back.
 pub data StoredChunk { size: Int, holders: List<Int> }
 

@@ -25,3 +25,18 @@ test "the demo's advice steers around the protected nights" {
       at most 2 in a row: delete Mon to Tue and Fri to Sat, which frees 3,112,288 bytes
     """
 }
+
+// It can go with any gap limit, since it isn't Sunday and it's alone.
+type EarlierNight = Size where it < 6
+
+test "the demo's advice always deletes a night that's going" (wanted: Int, going: EarlierNight) {
+  var stdout = FakeStdout.new()
+  with Console = edit stdout {
+    print_plan(Forecaster.new(nights.size, chunks), wanted, [6], each(1..7), going: [going])
+  }
+
+  advice = stdout.out.utf8_lossy()
+  expect nights[..going + 1].any(
+    first => nights[going..].any(last => advice.contains("{first} to {last}"))
+  )
+}

@@ -32,3 +32,7 @@ expect() {
 
 expect 700 '4 to 6;frees 1400'
 expect 2201 'only 2200 bytes can be freed;4 to 5;frees 0'
+
+# Whatever is wanted, backups 4 and 5 are listed. Backup 3 is protected, so their run begins at 4.
+listed=$(tmp/readme_going $(seq 0 2299) | grep -c '^4 to [56]$')
+[ "$listed" = 2300 ] || { echo "only $listed of 2300 amounts list the going backups"; exit 1; }
