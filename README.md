@@ -82,11 +82,24 @@ A set of backups is allowed if none of them is protected, and no more than `gap_
 ### Backups that are going anyway
 If some backups have expired or have to be erased, list them as `going`, in any order and with any repeats. The plan then deletes those, and the fewest others that bring the total up to `wanted`. Don't take their price off `wanted`: the plan's runs and bytes are those of the whole deletion.
 
+The going backups still have to be deleted when the amount is out of reach, though that answer lists no runs. Ask again for 0 bytes, which gets just those.
+
 ```stet
 // With the same eight backups. Without the list, the plan for 700 bytes deletes 1 and 2.
-if backups.plan(700, protected: [0, 3, 7], going: [4, 5]) is :delete(deletion) {
-  for run in deletion.runs { Console.print("{run.first} to {run.last}") }  // 4 to 6
-  Console.print("frees {deletion.freed}")  // frees 1400
+(protected, going) = ([0, 3, 7], [4, 5])
+var plan = backups.plan(700, protected, going: going)
+if plan is :out_of_reach(most) {
+  Console.print("only {most} bytes can be freed")
+  plan = backups.plan(0, protected, going: going)
+}
+
+match plan {
+  :delete(deletion) => {
+    for run in deletion.runs { Console.print("{run.first} to {run.last}") }  // 4 to 6
+    Console.print("frees {deletion.freed}")  // frees 1400
+  }
+  :not_needed => Console.print("nothing has to go")  // Only if no backup is going
+  :out_of_reach(_) => panic("0 bytes are never out of reach")
 }
 ```
 
@@ -168,7 +181,7 @@ Suggestions:
 
 Plans:
 - A plan never deletes a protected backup, or more backups in a row than the gap limit.
-- It deletes every going backup. If those free enough alone, it deletes no others.
+- It deletes every going backup. If those free enough alone, it deletes no others, so asking for 0 bytes gets just those.
 - Its runs are made of backups that exist, oldest first, with a survivor between each and the next.
 - It frees exactly the bytes that it says, which are the wanted amount or more. `freed_by_all` gives the same figure for its runs.
 - Besides the going backups, it deletes the fewest that bring the total up to the wanted amount, while keeping to protection and the gap limit. A tie goes to the oldest set.

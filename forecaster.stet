@@ -377,7 +377,8 @@ pub fn Forecaster.suggest(self, wanted: Int, protected: [Int]) -> Suggestion fai
 //
 // `going` lists the backups that will be deleted anyway. The plan's runs and bytes include them, so
 // it fails if one is protected, or if they alone break the gap limit. Both lists may be in any
-// order, and have repeats.
+// order, and have repeats. The going backups still have to be deleted if `wanted` is out of reach,
+// so then ask again for 0 bytes, which gets just those.
 pub fn Forecaster.plan(
   self,
   wanted: Int,

@@ -1,6 +1,6 @@
 // A week of nightly backups has outgrown its quota. Which of them should go?
 
-import forecaster { Chunk, Forecaster, Run }
+import forecaster { Chunk, Forecaster, Plan, Run }
 
 const nights: List<Text> = ["Mon", "Tue", "Wed", "Thu", "Fri", "Sat", "Sun"]
 const quota = 9_000_000
@@ -34,7 +34,17 @@ fn print_plan(
   gap_limit: Int,
   going: [Int] = [],
 ) {
-  advice = match backups.plan(wanted, protected, gap_limit, going) {
+  plan = backups.plan(wanted, protected, gap_limit, going)
+  Console.print("  at most {gap_limit} in a row: {describe(plan)}")
+
+  // An answer of out of reach has no runs, but the going backups still have to be deleted.
+  if plan is :out_of_reach(_) and not going.is_empty() {
+    Console.print("    but still {describe(backups.plan(0, protected, gap_limit, going))}")
+  }
+}
+
+fn describe(plan: Plan) -> Text {
+  match plan {
     :delete(deletion) => {
       runs = deletion.runs.map(run => "{nights[run.first]} to {nights[run.last]}")
       "delete {runs.join(" and ")}, which frees {deletion.freed.with_commas()} bytes"
@@ -42,8 +52,6 @@ fn print_plan(
     :not_needed => "nothing has to go"
     :out_of_reach(most) => "only {most.with_commas()} bytes can be freed"
   }
-
-  Console.print("  at most {gap_limit} in a row: {advice}")
 }
 
 fn main() {
