@@ -22,7 +22,7 @@ The ticket says that a plan includes the going backups, and rule 7 sometimes for
 A chunk that left and came back is given once, from its first backup to its last. Rules 1 to 11 count it as held by every backup in between.
 
 ## Other rules
-- A missed night has no number, so a run's length and a gap limit count backups, and not nights.
+- A missed night has no number, and nor has a backup that was deleted. So a run's length and a gap limit count the backups that exist now, and not nights.
 - A chunk of 0 bytes is accepted, and so is a history with no chunks or no backups.
 - Chunks have no identity, so two with the same size and span both count.
 - A protected or going backup that doesn't exist is refused even when nothing is wanted, since the caller's numbering is probably wrong.

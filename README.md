@@ -75,6 +75,10 @@ fn main() {
 ```
 
 A set of backups is allowed if none of them is protected, and no more than `gap_limit` are in a row. Leave the limit out to allow runs of any length.
+
+The limit counts only the backups that exist now. It knows nothing of earlier deletions, so with a limit of 2, one plan can delete two nights and the next can delete the two after them. To stop an earlier gap from growing, protect the backup on each side of it.
+
+A plan is one of three answers:
 - `:delete` has the smallest allowed set that frees enough, and the exact bytes that it frees. A tie goes to the oldest set. Its runs are oldest first, with a surviving backup between each and the next. A plan for more bytes needn't include the plan for fewer.
 - `:not_needed` means that `wanted` is 0 or less.
 - `:out_of_reach` has the most that any allowed set frees. If that's above 0, asking for it gets a plan.
@@ -207,6 +211,8 @@ Nothing limits `backup_count`, so one that's too large for the machine runs out 
 
 ## What's only tested
 - `memory_bytes()`, against sizes that were worked out by hand and against the runtime's own estimate. It gives the tables' size in an optimized build. They're up to a fifth larger in a test.
+- That protecting the backup on each side of an earlier gap stops it from growing, over many plans (tests/nightly_use.tests).
+- That the example of going backups lists them whatever is wanted (test/readme_going.sh).
 - The wording of each `Invalid`'s message.
 - The choices that affect only speed and memory: when a table is made, how often a list is merged, when a heavy cell is cut, that no cell is stored twice, how tall a band is, how far the search steps, and how wide a plan's table is. The times and memory above are measured or reasoned, and not proved.
 

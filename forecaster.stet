@@ -375,6 +375,9 @@ pub fn Forecaster.suggest(self, wanted: Int, protected: [Int]) -> Suggestion fai
 // is protected, and no more than `gap_limit` are in a row. Of equally small sets, it chooses the
 // oldest.
 //
+// The gap limit counts only the backups that exist now. To stop the gap from an earlier deletion
+// from growing, protect the backup on each side of it.
+//
 // `going` lists the backups that will be deleted anyway. The plan's runs and bytes include them, so
 // it fails if one is protected, or if they alone break the gap limit. Both lists may be in any
 // order, and have repeats. The going backups still have to be deleted if `wanted` is out of reach,
