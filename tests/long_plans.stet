@@ -1,4 +1,4 @@
-// Checks plans for one year and ten years of nightly backups, and that they come in good time.
+// Checks plans for a year of nightly backups or far more, and that they come in good time.
 
 import forecaster { Builder, Chunk, Deletion, Forecaster, Plan, Run }
 
@@ -100,4 +100,12 @@ fn main() {
   thinned = Account { ..unlimited, going: List.filled_by(1825, at => 2 * at + 1) }
   thinned.check(1825, deletes(spaced_runs(1, 1, 1825), 1825))
   thinned.check(22_825, deletes(spaced_runs(1, 2001, 1) + spaced_runs(2003, 1, 824), 22_825))
+
+  // A small plan doesn't pay for all of the long runs that the limit allows.
+  long = Account { backups: chain(100_000), protected: [99_999], gap_limit: 3650, time_limit: 2s }
+  long.check(1, deletes([Run { first: 0, last: 0 }], 1))
+  Account { ..long, going: List.filled_by(12, backup => backup) }.check(
+    123,
+    deletes([Run { first: 0, last: 12 }], 133),
+  )
 }
