@@ -3,24 +3,31 @@
 
 import forecaster { Chunk, Forecaster, Run }
 import random
+import unix
 
 const backup_count = 10_000
 const gap_limits: List<Int> = [3650, 365, 52, 31, 16, 13, 7, 4, 3, 2, 1]
 
 data Mismatch { question: Text }
 
-data TooSlow { question: Text, time: Duration, allowed: Duration }
+data TooSlow { question: Text, percent: Int }
 
-// Returns the least time of several tries, since other work on the machine only adds to it.
-fn least_time<E>(work: fn() fails E) -> Duration fails E {
-  var least = forever
+// Other scripts run beside this one, so it counts only its own time.
+fn cpu_nanos() -> Int { unix.Process.read_clock(:thread) }
+
+// Returns the time of `work` as a percentage of that of `base`. A shared machine's speed drifts, so
+// they take turns, and this is the median.
+fn percent_time<E>(base: fn() fails E, work: fn() fails E) -> Int fails E {
+  var percents = List<Int>()
   for _ in 0..7 {
-    start = Clock.monotonic()
+    start = cpu_nanos()
+    base()
+    middle = cpu_nanos()
     work()
-    least = min(least, Clock.monotonic() - start)
+    percents.push(100 * (cpu_nanos() - middle) / (middle - start))
   }
 
-  least
+  percents.sorted()[percents.size / 2]
 }
 
 // Draws a few chunks that can all be freed within the limit, and may draw going backups before
@@ -41,12 +48,14 @@ fn check_small_plan(edit rng: random.Rng, gap_limit: Int) {
   (wanted, protected) = (chunks.size, [backup_count - 1])
   question = "{chunks}, with {going.size} going and a gap limit of {gap_limit}"
   expected = backups.plan(wanted, protected, going: going)
-  allowed = 4 * least_time(() => { _ = backups.plan(wanted, protected, going: going) })
-  time = least_time(() => {
-    if backups.plan(wanted, protected, gap_limit, going) != expected { fail Mismatch { question } }
-  })
+  if backups.plan(wanted, protected, gap_limit, going) != expected { fail Mismatch { question } }
 
-  if time > allowed { fail TooSlow { question, time, allowed } }
+  percent = percent_time(
+    () => { _ = backups.plan(wanted, protected, none, going) },
+    () => { _ = backups.plan(wanted, protected, gap_limit, going) },
+  )
+
+  if percent > 300 { fail TooSlow { question, percent } }
 }
 
 // Finding the most that can be freed takes a price for each run that the limit allows.
@@ -58,24 +67,28 @@ fn check_out_of_reach(edit rng: random.Rng, gap_limit: Int) {
   }))
 
   question = "every byte, with a gap limit of {gap_limit}"
-  allowed = 2 * least_time(() => {
-    var most = 0
-    for first in 0..backup_count {
-      for last in first..min(first + gap_limit, backup_count) {
-        most = max(most, backups.freed_by(Run { first, last }))
-      }
+  percent = percent_time(
+    () => {
+      if highest_price(backups, gap_limit) == 0 { fail Mismatch { question } }
+    },
+    () => {
+      :out_of_reach(_) = backups.plan(backups.total_bytes, [], gap_limit)
+        else fail Mismatch { question }
+    },
+  )
+
+  if percent > 200 { fail TooSlow { question, percent } }
+}
+
+fn highest_price(backups: Forecaster, gap_limit: Int) -> Int {
+  var most = 0
+  for first in 0..backup_count {
+    for last in first..min(first + gap_limit, backup_count) {
+      most = max(most, backups.freed_by(Run { first, last }))
     }
+  }
 
-    if most == 0 { fail Mismatch { question } }
-  })
-
-  time = least_time(() => {
-    if backups.plan(backups.total_bytes, [], gap_limit) is not :out_of_reach(_) {
-      fail Mismatch { question }
-    }
-  })
-
-  if time > allowed { fail TooSlow { question, time, allowed } }
+  most
 }
 
 fn main() {
