@@ -165,7 +165,8 @@ To repeat a row: `stet build bench/plan.stet -o tmp/plan && tmp/plan 3650 100000
 Say that a plan deletes k of n backups, leaving any going ones out of both numbers, and protection or the limit keeps runs to r. However many chunks there are:
 - It takes O(n k min(k, r)) steps. So twice the history makes the largest plan take four times as long if runs are short. If they aren't, it takes eight times the steps, and each is slower once the table outgrows the processor's cache.
 - Its table takes up to 32nk bytes, and never much more than 4n². So twice the history needs up to four times the memory. Nothing limits that: deleting 931 of a million backups took 9 GB and seven minutes.
-- It first finds the most that can be freed, which is all that `:out_of_reach` needs. That takes no table, and n prices, or up to nr with a gap limit. It was 1 ms for 3,650 backups and a limit of 31.
+- It first checks that the amount is within reach, which takes no table. That's about n prices for most plans, and O(nk) at worst, so a plan of few backups is about as quick with any gap limit as with none.
+- `:out_of_reach` needs the most that can be freed. That takes n prices, or up to about 1.5nr with a gap limit. It was 1 ms for 3,650 backups and a limit of 31, and 50 s for 100,000 and a limit of 3,650.
 
 ## What's proved
 These hold for any chunks and any questions, as long as memory doesn't run out. `stet prove --list-claims` lists the claims.
@@ -214,6 +215,6 @@ Nothing limits `backup_count`, so one that's too large for the machine runs out 
 - That protecting the backup on each side of an earlier gap stops it from growing, over many plans (tests/nightly_use.tests).
 - That the example of going backups lists them whatever is wanted (test/readme_going.sh).
 - The wording of each `Invalid`'s message.
-- The choices that affect only speed and memory: when a table is made, how often a list is merged, when a heavy cell is cut, that no cell is stored twice, how tall a band is, how far the search steps, and how wide a plan's table is. The times and memory above are measured or reasoned, and not proved.
+- The choices that affect only speed and memory: when a table is made, how often a list is merged, when a heavy cell is cut, that no cell is stored twice, how tall a band is, how far the search steps, which quick searches a plan makes, and how wide its table is. The times and memory above are measured or reasoned, and not proved.
 
-The tests also check what's proved, in case a claim says the wrong thing. They compare each layer of grid/ with plain sums, and the whole package with a model that looks at every chunk and tries every run and every set (tests/model.tests). test/ten_years.stet checks all 6.7 million runs of 3,650 backups, and test/many_chunks.stet checks crowded and sparse histories of up to 4 million chunks. test/long_plans.sh checks the largest plans for 365 and 3,650 backups, with and without going ones, and holds them to the time limits in NOTES.md.
+The tests also check what's proved, in case a claim says the wrong thing. They compare each layer of grid/ with plain sums, and the whole package with a model that looks at every chunk and tries every run and every set (tests/model.tests). test/ten_years.stet checks all 6.7 million runs of 3,650 backups, and test/many_chunks.stet checks crowded and sparse histories of up to 4 million chunks. test/long_plans.sh checks the largest plans for 365 and 3,650 backups, with and without going ones, and holds them to the time limits in NOTES.md. test/small_plans.sh compares the time of small plans with and without a gap limit.

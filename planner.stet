@@ -92,7 +92,7 @@ fn Forecaster.best_plan(self, wanted: Int, firsts: [Size], longest: [Size]) -> P
 
   proof some_count_frees_most(@chunks, @backup_count, firsts, longest)
   proof tables_bound_every_set(@chunks, @backup_count, firsts, longest)
-  most = @most_freed(firsts, longest)
+  most = @enough_or_most(wanted, firsts, longest)
   if most < wanted { return :out_of_reach(most) }
 
   other_count = longest.size - 1
@@ -110,31 +110,95 @@ fn Forecaster.best_plan(self, wanted: Int, firsts: [Size], longest: [Size]) -> P
   }
 }
 
-// Returns the most that any allowed set frees, however many backups it has.
-fn Forecaster.most_freed(self, firsts: [Size], longest: [Size]) -> Int {
+// A quick search is made only if the full one takes this many times its prices. Each is larger than
+// the last by table_growth, so together they add at most about half to an answer of out of reach.
+const min_speedup = 3
+
+// Returns the most that any allowed set frees, or else a smaller amount that's within reach and is
+// at least `wanted`.
+//
+// Under a gap limit, finding the most takes a price for every run that the limit allows. So quick
+// searches come first, which leave out the long ones. The first usually finds enough, and the one
+// whose max_length covers the plan's runs always does, for no more prices than the plan's table.
+fn Forecaster.enough_or_most(self, wanted: Int, firsts: [Size], longest: [Size]) -> Int {
   proved require are_limits(firsts, longest, @backup_count)
 
-  claim result == most_from(@chunks, firsts, longest, 0)
+  claim result <= most_from(@chunks, firsts, longest, 0)
+  claim result >= wanted or result == most_from(@chunks, firsts, longest, 0)
+
+  choices = average_choices(longest)
+  var max_length: Size = 0
+  while min_speedup * (max_length + 1) <= choices {
+    decreases choices - max_length
+
+    freed = @most_freed(firsts, longest, max_length)
+    if freed >= wanted { return freed }
+
+    max_length = max(max_length, 1) * table_growth
+  }
+
+  @most_freed(firsts, longest, longest.size)
+}
+
+// Returns how many lengths a full search tries for the average start, besides the longest.
+fn average_choices(longest: [Size]) -> Int {
+  proved require longest.size > 0, every start, length in longest { start + length < longest.size }
+
+  claim 0 <= result <= longest.size
+
+  var total: i128 = 0
+  for start, length in longest {
+    invariant 0 <= total <= i128(start) * longest.size
+
+    total += length - shortest_to_try(longest, start)
+  }
+
+  Int(total / longest.size)
+}
+
+// A run that can reach a backup that has to stay, or the end, gains nothing by stopping short.
+fn shortest_to_try(longest: [Size], start: Size) -> Size {
+  proved require start < longest.size, start + longest[start] < longest.size
+
+  if longest[start + longest[start]] == 0 { longest[start] } else { 0 }
+}
+
+// Returns the most that an allowed set frees, however many backups it has, if each of its runs is
+// either as long as it can be or no longer than max_length.
+fn Forecaster.most_freed(self, firsts: [Size], longest: [Size], max_length: Size) -> Int {
+  spec is_full = max_length >= longest.size
+
+  proved require are_limits(firsts, longest, @backup_count)
+
+  claim result <= most_from(@chunks, firsts, longest, 0)
+  claim if is_full { result == most_from(@chunks, firsts, longest, 0) }
 
   var most = List.filled(firsts.size, 0)
   for start in reverse 0..longest.size {
     invariant every done in start..most.size {
-      most[done] == most_from(@chunks, firsts, longest, done)
+      0 <= most[done] <= most_from(@chunks, firsts, longest, done)
         and most[done] <= bytes_between(@chunks, firsts[done], @backup_count)
+        and if is_full { most[done] == most_from(@chunks, firsts, longest, done) }
     }
 
-    // A run that can reach a backup that has to stay, or the end, gains nothing by stopping short.
-    shortest = if longest[start + longest[start]] == 0 { longest[start] } else { 0 }
+    shortest = shortest_to_try(longest, start)
     var freed = 0
-    for length in shortest..longest[start] + 1 {
-      invariant freed == most_among(@chunks, firsts, longest, start, shortest, length)
+    for length in shortest..min(longest[start], max_length + 1) {
+      invariant 0 <= freed <= most_among(@chunks, firsts, longest, start, shortest, longest[start])
+      invariant if is_full {
+        freed == most_among(@chunks, firsts, longest, start, shortest, length)
+      }
+
       invariant freed <= bytes_between(@chunks, firsts[start], @backup_count)
 
       proof sides_fit(@chunks, @backup_count, firsts[start], firsts[start + length + 1] - 1)
+      proof most_is_largest(@chunks, firsts, longest, start, shortest, longest[start], length)
       freed = max(freed, @price_from(firsts, start, length) + most[start + length + 1])
     }
 
-    most[start] = freed
+    next = start + longest[start] + 1
+    proof sides_fit(@chunks, @backup_count, firsts[start], firsts[next] - 1)
+    most[start] = max(freed, @price_from(firsts, start, longest[start]) + most[next])
   }
 
   most[0]

@@ -93,6 +93,14 @@ test "a small plan, or one that's out of reach, is cheap however long the histor
   expect backups.plan(22, []) == :out_of_reach(21)
 }
 
+// The longest run from 0 would make backup 100 stay, so only a search that tries this one finds it.
+test "a run that has to stop short of a long gap limit is found" {
+  last = each(0..99)
+  backups = Forecaster.new(1000, [chunk(1, 0, last), chunk(20, 100, 100), chunk(300, 500, 600)])
+  expect backups.plan(21, [], gap_limit: 100) == deletes([run(0, last), run(100, 100)], 21)
+  expect backups.plan(22, [], gap_limit: 100) == :out_of_reach(21)
+}
+
 // The sizes are tiny, so that there are many ties and every amount can be tried.
 test "every amount gets the plan that the model gives" (seed: u64) {
   var rng = random.new(seed)
