@@ -1,0 +1,40 @@
+#!/bin/sh
+# Some things compile inside this package and not for its users, so this adds it as they would.
+set -e
+package=$PWD
+project=$(mktemp -d)
+trap 'rm -rf "$project"' EXIT
+cd "$project"
+cp "$package/package.stet" .
+
+# Adding runs the prover on every core, and the scripts beside this one have time limits.
+nice stet add "$package" backup/forecaster
+
+cat > main.stet <<'END'
+import backup/forecaster { Chunk, Forecaster }
+
+fn main() {
+  backups = Forecaster.new(8, [
+    Chunk { size: 9000, first: 0, last: 7 },
+    Chunk { size: 300, first: 1, last: 1 },
+    Chunk { size: 500, first: 1, last: 2 },
+    Chunk { size: 1000, first: 4, last: 6 },
+    Chunk { size: 400, first: 6, last: 6 },
+  ])
+
+  kept = [0, 3, 7]
+  plan = backups.plan(1000, kept, gap_limit: 2)
+  Console.print("{plan}")
+  if plan is :delete(deletion) { Console.print("{deletion}") }
+  for wanted in [300, 0, 2201] { Console.print("{backups.plan(wanted, kept)}") }
+}
+END
+
+stet run main.stet > printed
+diff - printed <<'END'
+delete 1 to 2, 6 to 6, freeing 1200 bytes
+delete 1 to 2, 6 to 6, freeing 1200 bytes
+delete 1 to 1, freeing 300 bytes
+nothing has to go
+out of reach: at most 2200 bytes can be freed
+END
