@@ -27,6 +27,7 @@ fn main() {
   Console.print("{plan}")
   if plan is :delete(deletion) { Console.print("{deletion}") }
   for wanted in [300, 0, 2201] { Console.print("{backups.plan(wanted, kept)}") }
+  for wanted in [300, 0, 2201] { Console.print("{backups.suggest(wanted, kept)}") }
 }
 END
 
@@ -37,4 +38,22 @@ delete 1 to 2, 6 to 6, freeing 1200 bytes
 delete 1 to 1, freeing 300 bytes
 nothing has to go
 out of reach: at most 2200 bytes can be freed
+delete(Run { first: 1, last: 1 })
+not_needed
+out_of_reach
 END
+
+# Every public type can be printed and logged, apart from the two that keep their fields private.
+echo 'import backup/forecaster' > main.stet
+for type in $(sed -nE 's/^pub (data|type) ([A-Za-z]+).*/\2/p' "$package/forecaster.stet"); do
+  case $type in Builder | Forecaster) continue ;; esac
+  cat >> main.stet <<END
+
+pub fn show_$(echo "$type" | tr A-Z a-z)(value: forecaster.$type) {
+  Console.print("{value}")
+  Log.line("{value}")
+}
+END
+done
+
+stet check main.stet

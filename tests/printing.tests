@@ -1,0 +1,16 @@
+import forecaster { Deletion, Plan }
+import system { FakeLog }
+import ./model { run }
+
+// A log quotes text that it takes for data, and cuts it off at 1,000 bytes.
+test "a plan of any length is printed and logged whole" (freed: Size) {
+  runs = List.filled_by(each(1, 2, 3, 7, 300), at => run(3 * at, 3 * at + 1))
+  deletion = Deletion { runs, freed }
+  listed = runs.map(gone => "{gone.first} to {gone.last}").join(", ")
+  expected = "delete {listed}, freeing {freed} bytes"
+  expect "{deletion}" == expected and "{Plan.delete(deletion)}" == expected
+
+  var log = FakeLog.new()
+  with Log = edit log { Log.line("{Plan.delete(deletion)}") }
+  expect log.lines == [expected]
+}
