@@ -32,6 +32,7 @@ A chunk that left and came back is given once, from its first backup to its last
 - A plan says that nothing has to go exactly when the wanted amount is 0 or less and no backup is going.
 - If the going backups free enough alone, the plan is just those, even if they free 0 bytes.
 - A plan that's out of reach gives the most that any allowed set with the going backups frees. If that's above 0, asking for exactly that much gets a plan.
+- A plan prints whole and unquoted, even in a log, and says "bytes" even for 1. A `Deletion` that a caller makes with no runs prints as "delete nothing, freeing … bytes".
 - A plan's time doesn't grow with the number of chunks. Whatever is wanted or going, it's under 0.1 s for 365 backups. For 3,650 it's under 2 s if protection or the limit keeps runs to 31 or fewer, and otherwise under a minute.
 - A plan that deletes few other backups is about as quick with any gap limit as with none, with or without going backups. To allow that, an answer of out of reach may take up to twice as long as just finding the most would.
 - In building, busy accounts' time and memory matter more than those of long histories with few chunks.

@@ -83,6 +83,8 @@ A plan is one of three answers:
 - `:not_needed` means that `wanted` is 0 or less.
 - `:out_of_reach` has the most that any allowed set frees. If that's above 0, asking for it gets a plan.
 
+A plan can go straight into a message or a log, as in `Log.line("{plan}")`. It prints as `delete 1 to 2, 6 to 6, freeing 1200 bytes`, `nothing has to go` or `out of reach: at most 2200 bytes can be freed`. Its deletion prints as the first of those.
+
 ### Backups that are going anyway
 If some backups have expired or have to be erased, list them as `going`, in any order and with any repeats. The plan then deletes those, and the fewest others that bring the total up to `wanted`. Don't take their price off `wanted`: the plan's runs and bytes are those of the whole deletion.
 
@@ -214,7 +216,7 @@ Nothing limits `backup_count`, so one that's too large for the machine runs out 
 - `memory_bytes()`, against sizes that were worked out by hand and against the runtime's own estimate. It gives the tables' size in an optimized build. They're up to a fifth larger in a test.
 - That protecting the backup on each side of an earlier gap stops it from growing, over many plans (tests/nightly_use.tests).
 - That the example of going backups lists them whatever is wanted (test/readme_going.sh).
-- The wording of each `Invalid`'s message.
+- The wording of each `Invalid`'s message, and how a plan prints. test/importer.sh checks that a program that adds the package can print its types.
 - The choices that affect only speed and memory: when a table is made, how often a list is merged, when a heavy cell is cut, that no cell is stored twice, how tall a band is, how far the search steps, which quick searches a plan makes, and how wide its table is. The times and memory above are measured or reasoned, and not proved.
 
 The tests also check what's proved, in case a claim says the wrong thing. They compare each layer of grid/ with plain sums, and the whole package with a model that looks at every chunk and tries every run and every set (tests/model.tests). test/ten_years.stet checks all 6.7 million runs of 3,650 backups, and test/many_chunks.stet checks crowded and sparse histories of up to 4 million chunks. test/long_plans.sh checks the largest plans for 365 and 3,650 backups, with and without going ones, and holds them to the time limits in NOTES.md. test/small_plans.sh compares the time of small plans with and without a gap limit.

@@ -38,6 +38,35 @@ pub type Plan =
   | not_needed         // The wanted amount was zero or less, and no backup is going.
   | out_of_reach(Int)  // No allowed set with the going backups frees that much. This is the most.
 
+// These return a LogLine, since a log would quote a Text and cut a long one short.
+Deletion is Shown {
+  fn text(self) -> LogLine { "delete {listed(@runs)}, freeing {@freed} bytes" }
+}
+
+Plan is Shown {
+  fn text(self) -> LogLine {
+    match self {
+      :delete(deletion) => "{deletion}"
+      :not_needed => "nothing has to go"
+      :out_of_reach(most) => "out of reach: at most {most} bytes can be freed"
+    }
+  }
+}
+
+// A package can't add to a LogLine in place, so this joins pairs to avoid a copy for every run.
+fn listed(deleted: [Run]) -> LogLine {
+  var parts: List<LogLine> = deleted.map(run => "{run.first} to {run.last}")
+  while parts.size > 1 {
+    decreases parts.size
+
+    parts = List.filled_by((parts.size + 1) / 2, at => {
+      if parts.get(2 * at + 1) is some(next) { "{parts[2 * at]}, {next}" } else { parts[2 * at] }
+    })
+  }
+
+  parts.pop() else "nothing"
+}
+
 pub type Invalid =
   | no_such_backup(Int)
   | reversed(Run)

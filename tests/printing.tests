@@ -14,3 +14,7 @@ test "a plan of any length is printed and logged whole" (freed: Size) {
   with Log = edit log { Log.line("{Plan.delete(deletion)}") }
   expect log.lines == [expected]
 }
+
+test "a deletion that a caller made with no runs can be printed" {
+  expect "{Deletion { runs: [], freed: 0 }}" == "delete nothing, freeing 0 bytes"
+}
