@@ -1,9 +1,7 @@
 # Notes
 
 ## Open questions
-The ticket says that a plan includes the going backups, and rule 7 sometimes forbids that. Those calls are refused, whatever is wanted, since any plan would break rule 7 or rule 10.
-1. Should a backup that's both going and protected be refused? It is, by name, and the caller has to take it off one list. An erasure request may be meant to outrank protection, but a deletion can't be undone.
-2. Should a list with more going backups in a row than the gap limit be refused? It is, naming that run, even at the oldest end. So twelve expiring in a row need a limit of at least 12, which then applies to the whole plan. Exempting them would change rule 7.
+None.
 
 ## Rules that must always hold
 1. A chunk counts as freed only when every backup that holds it is gone, and then it counts once.
@@ -24,16 +22,19 @@ A chunk that left and came back is given once, from its first backup to its last
 ## Other rules
 - A missed night has no number, and nor has a backup that was deleted. So a run's length and a gap limit count the backups that exist now, and not nights.
 - A chunk of 0 bytes is accepted, and so is a history with no chunks or no backups.
-- Chunks have no identity, so two with the same size and span both count.
+- Chunks have no identity, so two with the same size and span both count. A warning against giving one twice is enough.
+- With nothing protected, an answer may delete every backup.
 - A protected or going backup that doesn't exist is refused even when nothing is wanted, since the caller's numbering is probably wrong.
 - A gap limit below 1 is refused even when nothing is wanted, with a reason of its own that names the limit.
-- A gap limit applies at the oldest and newest ends too, and counts going backups like any others.
+- A gap limit applies at the oldest and newest ends too, and counts going backups like any others. So too many in a row are refused, and even one can put an amount out of reach.
+- A backup that's both going and protected is refused, whatever is wanted.
 - Of two equally small sets, the older has the older backup at the first place where their lists differ. Freeing more, or having fewer runs, doesn't break a tie.
 - A plan says that nothing has to go exactly when the wanted amount is 0 or less and no backup is going.
 - If the going backups free enough alone, the plan is just those, even if they free 0 bytes.
 - A plan that's out of reach gives the most that any allowed set with the going backups frees. If that's above 0, asking for exactly that much gets a plan.
 - A plan prints whole and unquoted, even in a log, and says "bytes" even for 1. A `Deletion` that a caller makes with no runs prints as "delete nothing, freeing … bytes".
 - A plan's time doesn't grow with the number of chunks. Whatever is wanted or going, it's under 0.1 s for 365 backups. For 3,650 it's under 2 s if protection or the limit keeps runs to 31 or fewer, and otherwise under a minute.
+- Large plans beyond 3,650 backups have no promised time or memory, and no plan stops at a deadline.
 - A plan that deletes few other backups is about as quick with any gap limit as with none, with or without going backups. To allow that, an answer of out of reach may take up to twice as long as just finding the most would.
 - In building, busy accounts' time and memory matter more than those of long histories with few chunks.
 - If a call's input has several faults, its failure names one of them.

@@ -32,6 +32,8 @@ Give each stored chunk once, from the first backup that holds it to the last. Th
 
 Such a chunk counts as held by the backups in between. So a price is never too high, but it may be too low: deleting 0 to 1 and 4 to 5 frees that chunk, and is priced without it. An answer may then delete more than it needs to, or be out of reach. Wherever this page says "exact", "shortest" or "fewest", that's for the spans that you gave.
 
+Protect at least the newest backup. With nothing protected, a suggestion or a plan may delete every one.
+
 demo/main.stet is a longer example: `stet build demo/main.stet -o tmp/demo && tmp/demo`.
 
 | Call | What it does |
@@ -111,8 +113,8 @@ match plan {
 
 - If the going backups free enough alone, the plan is just those. So while any is going, the answer is never `:not_needed`.
 - The most in `:out_of_reach` is for the allowed sets that have all of the going backups, and asking for it gets a plan even if it's 0.
-- Going backups count toward the gap limit, so a list can make that most smaller.
-- A list never overrides protection or the gap limit. The call fails with `:going_but_protected(backup)` for a backup that's on both lists, and with `:going_over_gap_limit(run)` if the going backups alone make too long a run. Change a list or raise the limit, and ask again.
+- A backup that's both going and protected is refused, with `:going_but_protected(backup)`. Take it off one list, and ask again.
+- Going backups count toward the gap limit, at the oldest end too. So too many in a row are refused, with `:going_over_gap_limit(run)`, and even one can put an amount out of reach. Delete expired backups first, build another forecaster, and plan with your usual limit. Raising the limit would loosen it everywhere.
 
 ## How it works
 A chunk is the point (first, last) on a grid, and chunks with the same span share one point. A weighted wavelet tree totals any rectangle of that grid, and nothing is rounded. That code is in grid/.
@@ -148,6 +150,8 @@ In bench/main.stet the spans are spread over the whole grid, which is harder. It
 To repeat a row: `stet build bench/main.stet -o tmp/bench && tmp/bench 365 10000000`.
 
 ### Plans
+Large plans beyond 3,650 backups have no promised time or memory. A plan doesn't stop at a deadline, such as that of `tasks.within`, so a server that needs a bound should limit its processor time, as in `tasks.isolated(limits: tasks.Limits { cpu: :total(2s) }, () => backups.plan(wanted, protected))`.
+
 bench/plan.stet spreads its spans in the same way, and protects the newest backup. "Wanted" is a share of the most that can be freed, so 100% is the slowest. Memory is the process's peak, less the forecaster. These times varied by up to a factor of two from run to run.
 
 | Backups | Chunks | Wanted | Gap limit | Backups deleted | Time | Memory |

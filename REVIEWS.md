@@ -1,4 +1,5 @@
 # Reviews
+The owner has since settled all ten questions below. NOTES.md and README.md have the rules.
 
 ## 2027-01-08, at 06b3ce0
 No bug found.
