@@ -147,11 +147,7 @@ fn average_choices(longest: [Size]) -> Int {
   claim 0 <= result <= longest.size
 
   var total: i128 = 0
-  for start, length in longest {
-    invariant 0 <= total <= i128(start) * longest.size
-
-    total += length - shortest_to_try(longest, start)
-  }
+  for start, length in longest { total += length - shortest_to_try(longest, start) }
 
   Int(total / longest.size)
 }

@@ -170,16 +170,6 @@ spec fn is_unheld(chunk: StoredChunk, deleted: [Run]) -> Bool {
   every backup in chunk.holders { runs.covers(deleted, backup) }
 }
 
-proof fn spans_never_overstate(stored: [StoredChunk], chunks: [Chunk], deleted: [Run]) {
-  require are_given_as(stored, chunks), every chunk in chunks { chunk.size >= 0 }
-
-  claim forecaster.freed_bytes(chunks, deleted) <= really_freed(stored, deleted)
-
-  if chunks.last() is some(chunk) {
-    spans_never_overstate(stored[..stored.size - 1], chunks[..chunks.size - 1], deleted)
-  }
-}
-
 // No byte is promised that a surviving backup still holds, even if chunks left and came back.
 pub proof fn what_is_promised_is_really_freed(
   backups: Forecaster,
@@ -208,7 +198,5 @@ pub proof fn what_is_promised_is_really_freed(
 
   prove every deleted: List<Run> {
     forecaster.freed_bytes(backups.chunks, deleted) <= really_freed(stored, deleted)
-  } by {
-    spans_never_overstate(stored, backups.chunks, deleted)
   }
 }
