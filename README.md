@@ -172,7 +172,7 @@ Say that a plan deletes k of n backups, leaving any going ones out of both numbe
 - It takes O(n k min(k, r)) steps. So twice the history makes the largest plan take four times as long if runs are short. If they aren't, it takes eight times the steps, and each is slower once the table outgrows the processor's cache.
 - Its table takes up to 32nk bytes, and never much more than 4n². So twice the history needs up to four times the memory. Nothing limits that: deleting 931 of a million backups took 9 GB and seven minutes.
 - It first checks that the amount is within reach, which takes no table. That's about n prices for most plans, and O(nk) at worst, so a plan of few backups is about as quick with any gap limit as with none.
-- `:out_of_reach` needs the most that can be freed. That takes n prices, or up to about 1.5nr with a gap limit. It was 1 ms for 3,650 backups and a limit of 31, and 50 s for 100,000 and a limit of 3,650.
+- `:out_of_reach` needs the most that can be freed. That takes n prices, or up to about 1.5nr with a gap limit. It was a few milliseconds for 3,650 backups and a limit of 31, and about 50 s for 100,000 and a limit of 3,650.
 
 ## What's proved
 These hold for any chunks and any questions, as long as memory doesn't run out. `stet prove --list-claims` lists the claims.
