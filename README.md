@@ -218,9 +218,9 @@ Nothing limits `backup_count`, so one that's too large for the machine runs out 
 
 ## What's only tested
 - `memory_bytes()`, against sizes that were worked out by hand and against the runtime's own estimate. It gives the tables' size in an optimized build. They're up to a fifth larger in a test.
-- That protecting the backup on each side of an earlier gap stops it from growing, over many plans (tests/nightly_use.tests).
+- That protecting the backup on each side of an earlier gap stops it from growing, over many plans (test/nightly_use.tests).
 - That the example of going backups lists them whatever is wanted (test/readme_going.sh).
 - The wording of each `Invalid`'s message, and how a plan prints. test/importer.sh checks that a program that adds the package can print its types.
 - The choices that affect only speed and memory: when a table is made, how often a list is merged, when a heavy cell is cut, that no cell is stored twice, how tall a band is, how far the search steps, which quick searches a plan makes, and how wide its table is. The times and memory above are measured or reasoned, and not proved.
 
-The tests also check what's proved, in case a claim says the wrong thing. They compare each layer of grid/ with plain sums, and the whole package with a model that looks at every chunk and tries every run and every set (tests/model.tests). test/ten_years.stet checks all 6.7 million runs of 3,650 backups, and test/many_chunks.stet checks crowded and sparse histories of up to 4 million chunks. test/long_plans.sh checks the largest plans for 365 and 3,650 backups, with and without going ones, and holds them to the time limits in NOTES.md. test/small_plans.sh compares the time of small plans with and without a gap limit.
+The tests also check what's proved, in case a claim says the wrong thing. They compare each layer of grid/ with plain sums, and the whole package with a model that looks at every chunk and tries every run and every set (test/model.tests). test/ten_years.stet checks all 6.7 million runs of 3,650 backups, and test/many_chunks.stet checks crowded and sparse histories of up to 4 million chunks. test/long_plans.stet checks the largest plans for 365 and 3,650 backups, with and without going ones, and holds them to the time limits in NOTES.md. test/small_plans.stet compares the time of small plans with and without a gap limit.

@@ -1,5 +1,5 @@
 // Checks that no gap limit makes a small plan slow, and that answers of out of reach don't pay for
-// that. Each time is compared with another from the same machine.
+// that. Each time is compared with another from the same machine. timed.sh runs it.
 
 import forecaster { Chunk, Forecaster, Run }
 import random
@@ -91,7 +91,7 @@ fn highest_price(backups: Forecaster, gap_limit: Int) -> Int {
   most
 }
 
-fn main() {
+pub fn check_all() {
   var rng = random.new(1)
   for gap_limit in gap_limits {
     for _ in 0..20 { check_small_plan(edit rng, gap_limit) }

@@ -1,4 +1,5 @@
 // Checks plans for a year of nightly backups or far more, and that they come in good time.
+// timed.sh runs it.
 
 import forecaster { Builder, Chunk, Deletion, Forecaster, Plan, Run }
 
@@ -46,7 +47,7 @@ fn Account.check(self, wanted: Int, expected: Plan) {
   if time >= @time_limit { fail TooSlow { question, time } }
 }
 
-fn main() {
+pub fn check_all() {
   year = Account { backups: chain(365), time_limit: 100ms }
   year.check(4005, deletes([Run { first: 0, last: 364 }], 4005))
 
