@@ -10,18 +10,12 @@ cp "$package/package.stet" .
 # Adding runs the prover on every core, and the scripts beside this one have time limits.
 nice stet add "$package" backup/forecaster
 
+sed 's|^import forecaster|import backup/forecaster|' "$package/test/helpers.stet" > helpers.stet
 cat > main.stet <<'END'
-import backup/forecaster { Chunk, Forecaster }
+import ./helpers { readme_backups }
 
 fn main() {
-  backups = Forecaster.new(8, [
-    Chunk { size: 9000, first: 0, last: 7 },
-    Chunk { size: 300, first: 1, last: 1 },
-    Chunk { size: 500, first: 1, last: 2 },
-    Chunk { size: 1000, first: 4, last: 6 },
-    Chunk { size: 400, first: 6, last: 6 },
-  ])
-
+  backups = readme_backups()
   kept = [0, 3, 7]
   plan = backups.plan(1000, kept, gap_limit: 2)
   Console.print("{plan}")

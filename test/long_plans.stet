@@ -1,11 +1,8 @@
 // Checks plans for a year of nightly backups or far more, and that they come in good time.
 // timed.sh runs it.
 
-import forecaster { Builder, Chunk, Deletion, Forecaster, Plan, Run }
-
-data Mismatch { question: Text }
-
-data TooSlow { question: Text, time: Duration }
+import forecaster { Builder, Chunk, Forecaster, Plan, Run }
+import ./helpers { Mismatch, TooSlow, deletes }
 
 // Each backup has 1 byte to itself and shares 10 with the next, so a run of n frees 11n - 10.
 fn chain(backup_count: Size) -> Forecaster {
@@ -26,8 +23,6 @@ fn spaced_runs(start: Int, length: Int, count: Size) -> List<Run> {
   })
 }
 
-fn deletes(runs: [Run], freed: Int) -> Plan { :delete(Deletion { runs, freed }) }
-
 data Account {
   backups: Forecaster,
   protected: List<Int> = [],
@@ -44,7 +39,7 @@ fn Account.check(self, wanted: Int, expected: Plan) {
   }
 
   time = Clock.monotonic() - start
-  if time >= @time_limit { fail TooSlow { question, time } }
+  if time >= @time_limit { fail TooSlow { question, took: "{time}" } }
 }
 
 pub fn check_all() {

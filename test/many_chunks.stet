@@ -3,8 +3,7 @@
 
 import forecaster { Chunk, Forecaster, Run }
 import random
-
-data Mismatch { question: Text }
+import ./helpers { Mismatch }
 
 fn main() {
   var rng = random.new(1)

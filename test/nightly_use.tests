@@ -1,7 +1,8 @@
 // README.md's advice for a store that's pruned night after night.
 
-import forecaster { Chunk, Deletion, Forecaster }
+import forecaster { Chunk, Forecaster }
 import random
+import ./helpers { deletes, readme_backups }
 import ./model { run }
 
 test "a chunk that left and came back is priced as if it had stayed" {
@@ -15,27 +16,19 @@ test "a chunk that left and came back is priced as if it had stayed" {
 }
 
 test "when an amount is out of reach, asking for 0 bytes lists just the going backups" {
-  backups = Forecaster.new(8, [
-    Chunk { size: 9000, first: 0, last: 7 },
-    Chunk { size: 300, first: 1, last: 1 },
-    Chunk { size: 500, first: 1, last: 2 },
-    Chunk { size: 1000, first: 4, last: 6 },
-    Chunk { size: 400, first: 6, last: 6 },
-  ])
-
+  backups = readme_backups()
   expect backups.plan(2201, [0, 3, 7], going: [4, 5]) == :out_of_reach(2200)
-  expect backups.plan(0, [0, 3, 7], going: [4, 5])
-    == :delete(Deletion { runs: [run(4, 5)], freed: 0 })
+  expect backups.plan(0, [0, 3, 7], going: [4, 5]) == deletes([run(4, 5)], 0)
 }
 
 test "the gap limit doesn't count an earlier gap, but protecting its two sides keeps it as it is" {
   chunk = Chunk { size: 10, first: 1, last: 2 }
-  deletion = Deletion { runs: [run(1, 2)], freed: 10 }
+  plan = deletes([run(1, 2)], 10)
   seven = Forecaster.new(7, [chunk, Chunk { size: 10, first: 3, last: 4 }])
-  expect seven.plan(10, [], gap_limit: 2) == :delete(deletion)
+  expect seven.plan(10, [], gap_limit: 2) == plan
 
   renumbered = Forecaster.new(5, [chunk])
-  expect renumbered.plan(10, [], gap_limit: 2) == :delete(deletion)
+  expect renumbered.plan(10, [], gap_limit: 2) == plan
   expect renumbered.plan(10, [0, 1], gap_limit: 2) == :out_of_reach(0)
 }
 

@@ -1,10 +1,7 @@
-import forecaster { Chunk, Deletion, Forecaster, Invalid, Plan, Run }
+import forecaster { Forecaster, Invalid, Run }
 import random
+import ./helpers { chunk, deletes }
 import ./model { run }
-
-fn chunk(size: Int, first: Int, last: Int) -> Chunk { Chunk { size, first, last } }
-
-fn deletes(runs: [Run], freed: Int) -> Plan { :delete(Deletion { runs, freed }) }
 
 fn eight_backups() -> Forecaster {
   Forecaster.new(8, [

@@ -4,17 +4,11 @@ set -e
 mkdir -p tmp
 {
   cat <<'END'
-import forecaster { Chunk, Forecaster }
+import forecaster { Forecaster }
+import /test/helpers { readme_backups }
 
 fn main() {
-  backups = Forecaster.new(8, [
-    Chunk { size: 9000, first: 0, last: 7 },
-    Chunk { size: 300, first: 1, last: 1 },
-    Chunk { size: 500, first: 1, last: 2 },
-    Chunk { size: 1000, first: 4, last: 6 },
-    Chunk { size: 400, first: 6, last: 6 },
-  ])
-
+  backups = readme_backups()
   for arg in Env.args() { example(backups, arg.to_int() else panic("not an amount")) }
 }
 

@@ -4,13 +4,10 @@
 import forecaster { Chunk, Forecaster, Run }
 import random
 import unix
+import ./helpers { Mismatch, TooSlow }
 
 const backup_count = 10_000
 const gap_limits: List<Int> = [3650, 365, 52, 31, 16, 13, 7, 4, 3, 2, 1]
-
-data Mismatch { question: Text }
-
-data TooSlow { question: Text, percent: Int }
 
 // Other scripts run beside this one, so it counts only its own time.
 fn cpu_nanos() -> Int { unix.Process.read_clock(:thread) }
@@ -55,7 +52,9 @@ fn check_small_plan(edit rng: random.Rng, gap_limit: Int) {
     () => { _ = backups.plan(wanted, protected, gap_limit, going) },
   )
 
-  if percent > 300 { fail TooSlow { question, percent } }
+  if percent > 300 {
+    fail TooSlow { question, took: "{percent}% of the time with no limit" }
+  }
 }
 
 // Finding the most that can be freed takes a price for each run that the limit allows.
@@ -77,7 +76,9 @@ fn check_out_of_reach(edit rng: random.Rng, gap_limit: Int) {
     },
   )
 
-  if percent > 200 { fail TooSlow { question, percent } }
+  if percent > 200 {
+    fail TooSlow { question, took: "{percent}% of the time to price each run" }
+  }
 }
 
 fn highest_price(backups: Forecaster, gap_limit: Int) -> Int {

@@ -3,10 +3,9 @@
 
 import forecaster { Builder, Chunk, Forecaster, Run, Suggestion }
 import random
+import ./helpers { Mismatch }
 
 const backup_count = 3650
-
-data Mismatch { question: Text }
 
 fn main() {
   var rng = random.new(1), builder = Builder.new(backup_count)
