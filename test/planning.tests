@@ -109,6 +109,13 @@ test "going backups count toward the gap limit, once each" {
   expect backups.plan(1401, kept, gap_limit: 2, going: [4, 6]) == :out_of_reach(1400)
 }
 
+test "under a gap limit, one going backup can put an amount out of reach" {
+  backups = Forecaster.new(5, [chunk(1000, 2, 3)])
+  expect backups.plan(1000, [4], gap_limit: 2) == deletes([run(2, 3)], 1000)
+  expect backups.plan(1000, [4], gap_limit: 2, going: [1]) == :out_of_reach(0)
+  expect backups.plan(0, [4], gap_limit: 2, going: [1]) == deletes([run(1, 1)], 0)
+}
+
 // --- Ties ---
 
 test "a tie goes to the oldest set, and not to more bytes or fewer runs" {
@@ -166,6 +173,21 @@ test "more going backups in a row than the gap limit are refused, whatever is wa
     )
   expect "{Invalid.going_over_gap_limit(run(4, 6))}"
     == "backups 4 to 6 are going, which is more in a row than the gap limit"
+}
+
+test "going backups at the oldest end have to keep to the gap limit too" {
+  backups = Forecaster.new(5, [chunk(70, 0, 2)])
+  expect backups.plan(0, [4], 2, going: [0, 1, 2]) fails :going_over_gap_limit(Run {
+    first: 0,
+    last: 2,
+  })
+
+  expect backups.plan(0, [4], 3, going: [0, 1, 2]) == deletes([run(0, 2)], 70)
+}
+
+test "with no backups, nothing has to go, and none can be going" {
+  expect Forecaster.new(0, []).plan(0, []) == :not_needed
+  expect Forecaster.new(0, []).plan(0, [], going: [0]) fails :no_such_backup(0)
 }
 
 // --- Speed ---

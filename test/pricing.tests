@@ -1,5 +1,6 @@
 import forecaster { Builder, Chunk, Forecaster, Invalid, Run }
 import random
+import ./helpers { deletes, readme_backups }
 import ./model { run, sample }
 
 test "a chunk is freed only when all of its backups are gone" {
@@ -38,6 +39,13 @@ test "runs and rectangles of a long history" {
     expect backups.bytes_in(firsts, lasts) == inside.sum(chunk => chunk.size)
     expect backups.freed_by(firsts) == model.freed(chunks, [firsts])
   }
+}
+
+test "a rectangle has the chunks that begin in one run and end in another, if any do" {
+  backups = readme_backups()
+  expect backups.bytes_in(run(0, 5), run(5, 7)) == 10_000
+  expect backups.bytes_in(run(0, 1), run(1, 7)) == 9800
+  expect backups.bytes_in(run(4, 7), run(0, 3)) == 0
 }
 
 test "runs that touch free the chunks that cross between them" {
@@ -101,6 +109,15 @@ test "refused chunks among good ones of any size change no price" (
   for deleted in model.all_runs(3) {
     expect backups.freed_by(deleted) == model.freed(accepted, [deleted])
   }
+}
+
+test "two chunks that are alike both count, and one of 0 bytes is accepted" {
+  twin = Chunk { size: 100, first: 0, last: 0 }
+  backups = Forecaster.new(3, [twin, twin, Chunk { size: 0, first: 1, last: 1 }])
+  expect backups.freed_by(run(0, 0)) == 200 and backups.freed_by(run(1, 1)) == 0
+  expect backups.suggest(200, [2]) == :delete(run(0, 0))
+  expect backups.plan(200, [2]) == deletes([run(0, 0)], 200)
+  expect backups.plan(201, [2]) == :out_of_reach(200)
 }
 
 test "there needn't be any chunks, or any backups" {
