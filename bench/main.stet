@@ -1,25 +1,13 @@
 // Times the package on made-up chunks. Its arguments are the numbers of backups and of chunks.
 
-import forecaster { Builder, Chunk, Forecaster, Run }
+import forecaster { Forecaster }
 import random
 import extra/timing
-
-const max_chunk_size = 1 << 20
-
-// Short runs are likelier than long ones, as they are for real chunks.
-fn random_run(edit rng: random.Rng, backup_count: Size) -> Run {
-  first = rng.below(backup_count)
-  Run { first, last: first + rng.below(1 + rng.below(backup_count - first)) }
-}
+import ./history { random_history, random_run }
 
 fn time_building(edit rng: random.Rng, backup_count: Size, chunk_count: Size) -> Forecaster {
   start = Clock.monotonic()
-  var builder = Builder.new(backup_count)
-  for _ in 0..chunk_count {
-    span = random_run(edit rng, backup_count)
-    builder.add(Chunk { size: 1 + rng.below(max_chunk_size), first: span.first, last: span.last })
-  }
-
+  builder = random_history(edit rng, backup_count, chunk_count)
   added = Clock.monotonic()
   backups = builder.build()
   Console.print("adding took {added - start}, and building took {Clock.monotonic() - added}")

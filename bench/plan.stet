@@ -1,22 +1,9 @@
 // Times one plan on made-up chunks, with the newest backup protected. It wants a given percentage
 // of the most that can be freed.
 
-import forecaster { Builder, Chunk, Forecaster }
+import forecaster { Forecaster }
 import random
-
-const max_chunk_size = 1 << 20
-
-// The spans are spread over the whole grid, as in main.stet, which makes prices their slowest.
-fn random_history(backup_count: Size, chunk_count: Size) -> Forecaster {
-  var rng = random.new(1), builder = Builder.new(backup_count)
-  for _ in 0..chunk_count {
-    first = rng.below(backup_count)
-    last = first + rng.below(1 + rng.below(backup_count - first))
-    builder.add(Chunk { size: 1 + rng.below(max_chunk_size), first, last })
-  }
-
-  builder.build()
-}
+import ./history { random_history }
 
 fn time_plan(backups: Forecaster, percent: Size, gap_limit: Int?) {
   protected = [backups.backup_count - 1]
@@ -46,7 +33,8 @@ fn main() -> u8 {
 
   if not (3 <= counts.size <= 4) or counts.has(0) { return usage() }
 
-  backups = random_history(counts[0], counts[1])
+  var rng = random.new(1)
+  backups = random_history(edit rng, counts[0], counts[1]).build()
   Console.print("the forecaster takes {backups.memory_bytes().with_commas()} bytes")
   time_plan(backups, counts[2], counts.get(3))
   0
