@@ -110,8 +110,15 @@ fn Forecaster.best_plan(self, wanted: Int, firsts: [Size], longest: [Size]) -> P
   }
 }
 
-// A quick search is made only if the full one takes this many times its prices. Each is larger than
-// the last by table_growth, so together they add at most about half to an answer of out of reach.
+// A search for the most bytes. A quick one leaves out the runs that are longer than its number,
+// unless they're as long as they can be, so it may find less than the full one.
+type Search = quick(Size) | full
+
+// Each quick search tries runs that are longer than the last one's by this factor.
+const search_growth = 4
+
+// A quick search is made only if the full one takes this many times its prices. Since they grow by
+// search_growth, together they add at most about half to an answer of out of reach.
 const min_speedup = 3
 
 // Returns the most that any allowed set frees, or else a smaller amount that's within reach and is
@@ -131,13 +138,13 @@ fn Forecaster.enough_or_most(self, wanted: Int, firsts: [Size], longest: [Size])
   while min_speedup * (max_length + 1) <= choices {
     decreases choices - max_length
 
-    freed = @most_freed(firsts, longest, max_length)
+    freed = @most_found(firsts, longest, :quick(max_length))
     if freed >= wanted { return freed }
 
-    max_length = max(max_length, 1) * table_growth
+    max_length = max(max_length, 1) * search_growth
   }
 
-  @most_freed(firsts, longest, longest.size)
+  @most_found(firsts, longest, :full)
 }
 
 // Returns how many lengths a full search tries for the average start, besides the longest.
@@ -156,18 +163,24 @@ fn average_choices(longest: [Size]) -> Int {
 fn shortest_to_try(longest: [Size], start: Size) -> Size {
   proved require start < longest.size, start + longest[start] < longest.size
 
+  claim result == shortest_needed(longest, start)
+
   if longest[start + longest[start]] == 0 { longest[start] } else { 0 }
 }
 
-// Returns the most that an allowed set frees, however many backups it has, if each of its runs is
-// either as long as it can be or no longer than max_length.
-fn Forecaster.most_freed(self, firsts: [Size], longest: [Size], max_length: Size) -> Int {
-  spec is_full = max_length >= longest.size
+// Returns the most that any of the sets that the search tries frees, however many backups it has.
+fn Forecaster.most_found(self, firsts: [Size], longest: [Size], extent: Search) -> Int {
+  spec is_full = extent is :full
 
   proved require are_limits(firsts, longest, @backup_count)
 
   claim result <= most_from(@chunks, firsts, longest, 0)
   claim if is_full { result == most_from(@chunks, firsts, longest, 0) }
+
+  max_length = match extent {
+    :quick(length) => length
+    :full => longest.size
+  }
 
   var most = List.filled(firsts.size, 0)
   for start in reverse 0..longest.size {

@@ -273,7 +273,7 @@ proof fn most_is_reached(
   )
 
   if start < longest.size {
-    shortest = if longest[start + longest[start]] == 0 { longest[start] } else { 0 }
+    shortest = shortest_needed(longest, start)
     length = length_for_most(chunks, firsts, longest, start, shortest, longest[start] + 1)
     run_is_added(chunks, backup_count, firsts, longest, earlier, start, length)
     most_is_reached(

@@ -65,14 +65,21 @@ proof fn run_frees_between(chunks: [Chunk], backup_count: Int, run: Run) {
   }
 }
 
-// One item of most_freed's list.
+// The shortest first run that a set from this start has to be tried with, to find the most.
+spec fn shortest_needed(longest: [Size], start: Int) -> Int {
+  require 0 <= start < longest.size
+
+  if longest.get(start + longest[start]) == 0 { longest[start] } else { 0 }
+}
+
+// One item of most_found's list, in a full search.
 spec fn most_from(chunks: [Chunk], firsts: [Size], longest: [Size], start: Int) -> Int {
   decreases (max(longest.size - start, 0), 1, 0)
   claim result >= 0
 
   if not (0 <= start < longest.size) { return 0 }
 
-  shortest = if longest.get(start + longest[start]) == 0 { longest[start] } else { 0 }
+  shortest = shortest_needed(longest, start)
   most_among(chunks, firsts, longest, start, shortest, longest[start] + 1)
 }
 
@@ -332,8 +339,7 @@ proof fn no_set_beats_most(
   claim freed_from(chunks, set, firsts[start]) <= most_from(chunks, firsts, longest, start)
 
   if start < longest.size {
-    end = start + longest[start]
-    shortest = if longest[end] == 0 { longest[start] } else { 0 }
+    shortest = shortest_needed(longest, start)
     kept = next_kept(set, firsts, start + shortest)
     no_set_beats_most(chunks, backup_count, firsts, longest, set, kept + 1)
     most_is_largest(chunks, firsts, longest, start, shortest, longest[start] + 1, kept - start)
