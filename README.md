@@ -207,7 +207,7 @@ Failures and panics:
 - `freed_by` and `bytes_in` never allocate memory.
 - No index, sum or conversion in the package can panic, apart from those under "What's checked at run time".
 
-The claims are stated as plain sums over the chunks, at the top of forecaster.stet. They're proved of the code that really runs, from adding a chunk to giving an answer. Most lemmas are in the two proofs/ folders. The proofs rely on the claims of Stet's standard library. A program that imports the package proves some of them again in its own `stet prove`, which takes about 10 s the first time.
+The claims are stated as plain sums over the chunks, in terms.stet. They're proved of the code that really runs, from adding a chunk to giving an answer. Most lemmas are in the two proofs/ folders. The proofs rely on the claims of Stet's standard library. A program that imports the package proves some of them again in its own `stet prove`, which takes about 10 s the first time.
 
 The proofs can't tell whether the chunks that you give are true of your backups.
 

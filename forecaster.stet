@@ -3,12 +3,15 @@
 // Backups are numbered from 0, oldest first. Each chunk is a point on a grid, with its first backup
 // as the column, its last as the row and its size as the weight. A run frees the chunks whose first
 // and last backups are both inside it, and those make a square of the grid.
+//
+// This file has the public types and calls. Their claims are stated in the terms of terms.stet.
 
 pub module
 
 must only panic explicitly
 
-part planner, proofs/forecaster, proofs/planner, proofs/allowed_sets, proofs/going, proofs/ties
+part terms, printing, planner
+part proofs/forecaster, proofs/planner, proofs/allowed_sets, proofs/going, proofs/ties
 
 import ./grid/grid { Grid }
 import ./grid/tally { Tally }
@@ -38,35 +41,6 @@ pub type Plan =
   | not_needed         // The wanted amount was zero or less, and no backup is going.
   | out_of_reach(Int)  // No allowed set with the going backups frees that much. This is the most.
 
-// These return a LogLine, since a log would quote a Text and cut a long one short.
-Deletion is Shown {
-  fn text(self) -> LogLine { "delete {listed(@runs)}, freeing {@freed} bytes" }
-}
-
-Plan is Shown {
-  fn text(self) -> LogLine {
-    match self {
-      :delete(deletion) => "{deletion}"
-      :not_needed => "nothing has to go"
-      :out_of_reach(most) => "out of reach: at most {most} bytes can be freed"
-    }
-  }
-}
-
-// A package can't add to a LogLine in place, so this joins pairs to avoid a copy for every run.
-fn listed(deleted: [Run]) -> LogLine {
-  var parts: List<LogLine> = deleted.map(run => "{run.first} to {run.last}")
-  while parts.size > 1 {
-    decreases parts.size
-
-    parts = List.filled_by((parts.size + 1) / 2, at => {
-      if parts.get(2 * at + 1) is some(next) { "{parts[2 * at]}, {next}" } else { parts[2 * at] }
-    })
-  }
-
-  parts.pop() else "nothing"
-}
-
 pub type Invalid =
   | no_such_backup(Int)
   | reversed(Run)
@@ -75,111 +49,6 @@ pub type Invalid =
   | gap_limit_below_one(Int)
   | going_but_protected(Int)
   | going_over_gap_limit(Run)
-
-Invalid is Shown {
-  fn text(self) -> Text {
-    match self {
-      :no_such_backup(backup) => "there's no backup {backup}"
-      :reversed(run) => "the first backup, {run.first}, is after the last, {run.last}"
-      :negative_size(size) => "a chunk can't have {size} bytes"
-      :too_many_bytes => "the chunks add up to more than {Int.max_value()} bytes"
-      :gap_limit_below_one(limit) => "the gap limit, {limit}, is below 1"
-      :going_but_protected(backup) => "backup {backup} is both going and protected"
-      :going_over_gap_limit(run) =>
-        "backups {run.first} to {run.last} are going, which is more in a row than the gap limit"
-    }
-  }
-}
-
-// A chunk counts as freed only when every backup that holds it is gone, and then it counts once.
-pub spec fn freed_bytes(chunks: [Chunk], deleted: [Run]) -> Int {
-  chunks.sum(chunk => if is_freed(chunk, deleted) { chunk.size } else { 0 })
-}
-
-pub spec fn is_freed(chunk: Chunk, deleted: [Run]) -> Bool {
-  opaque
-
-  every backup in chunk.first..=chunk.last { runs.covers(deleted, backup) }
-}
-
-// The bytes of the chunks that begin in one run and end in another.
-pub spec fn bytes_within(chunks: [Chunk], firsts: Run, lasts: Run) -> Int {
-  chunks.sum(chunk => {
-    is_inside =
-      firsts.first <= chunk.first <= firsts.last and lasts.first <= chunk.last <= lasts.last
-    if is_inside { chunk.size } else { 0 }
-  })
-}
-
-pub spec fn is_valid(chunk: Chunk, backup_count: Int) -> Bool {
-  0 <= chunk.first <= chunk.last < backup_count and chunk.size >= 0
-}
-
-pub spec fn total_size(chunks: [Chunk]) -> Int { chunks.sum(chunk => chunk.size) }
-
-// Whether a set of backups has none that's protected, and no more in a row than the gap limit. Its
-// runs may touch, overlap or repeat, and be in any order.
-pub spec fn is_allowed(set: [Run], backup_count: Int, protected: [Int], gap_limit: Int?) -> Bool {
-  opaque
-
-  (every backup in protected { not runs.covers(set, backup) })
-    and if gap_limit is some(limit) {
-      every first in 0..backup_count {
-        any backup in first..=first + limit { not runs.covers(set, backup) }
-      }
-    }
-}
-
-pub spec fn includes_all(set: [Run], going: [Int]) -> Bool {
-  every backup in going { runs.covers(set, backup) }
-}
-
-pub spec fn are_all_going(first: Int, last: Int, going: [Int]) -> Bool {
-  every backup in first..=last { going.has(backup) }
-}
-
-pub spec fn deleted_count(set: [Run], backup_count: Int) -> Int {
-  range_list(0, backup_count).count(backup => runs.covers(set, backup))
-}
-
-// Whether the oldest backup that's in just one of the sets is in `set`. If they're equally small,
-// that's the older backup at the first place where their lists differ.
-pub spec fn is_older(set: [Run], other: [Run], backup_count: Int) -> Bool {
-  any backup in 0..backup_count {
-    runs.covers(set, backup) and not runs.covers(other, backup) and agree_before(set, other, backup)
-  }
-}
-
-pub spec fn agree_before(set: [Run], other: [Run], end: Int) -> Bool {
-  every backup in 0..end { runs.covers(set, backup) == runs.covers(other, backup) }
-}
-
-// Whether the failure says something that's really wrong with the run.
-pub spec fn is_fault_of_run(problem: Invalid, run: Run, backup_count: Int) -> Bool {
-  match problem {
-    :no_such_backup(backup) =>
-      (backup == run.first or backup == run.last) and not (0 <= backup < backup_count)
-    :reversed(named) => named == run and run.first > run.last
-    :negative_size(_) | :too_many_bytes => false
-    :gap_limit_below_one(_) | :going_but_protected(_) | :going_over_gap_limit(_) => false
-  }
-}
-
-// The same for a chunk that comes after the earlier ones.
-pub spec fn is_fault_of_chunk(
-  problem: Invalid,
-  chunk: Chunk,
-  earlier: [Chunk],
-  backup_count: Int,
-) -> Bool {
-  match problem {
-    :no_such_backup(_) | :reversed(_) =>
-      is_fault_of_run(problem, Run { first: chunk.first, last: chunk.last }, backup_count)
-    :negative_size(size) => size == chunk.size and size < 0
-    :too_many_bytes => total_size(earlier) + chunk.size > Int.max_value()
-    :gap_limit_below_one(_) | :going_but_protected(_) | :going_over_gap_limit(_) => false
-  }
-}
 
 // Takes chunks one at a time, in any order, so that they needn't all fit in memory.
 pub type Builder {
