@@ -10,7 +10,7 @@ pub module
 
 must only panic explicitly
 
-part terms, printing, planner
+part terms, refusals, printing, planner
 part proofs/forecaster, proofs/planner, proofs/allowed_sets, proofs/going, proofs/ties
 
 import ./grid/grid { Grid }
@@ -276,10 +276,12 @@ pub fn Forecaster.suggest(self, wanted: Int, protected: [Int]) -> Suggestion fai
 // The gap limit counts only the backups that exist now. To stop the gap from an earlier deletion
 // from growing, protect the backup on each side of it.
 //
-// `going` lists the backups that will be deleted anyway. The plan's runs and bytes include them, so
-// it fails if one is protected, or if they alone break the gap limit. Both lists may be in any
-// order, and have repeats. The going backups still have to be deleted if `wanted` is out of reach,
-// so then ask again for 0 bytes, which gets just those.
+// `going` lists the backups that will be deleted anyway, and the plan's runs and bytes include
+// them. Both lists may be in any order, and have repeats. The going backups still have to be
+// deleted if `wanted` is out of reach, so then ask again for 0 bytes, which gets just those.
+//
+// Whatever is wanted, it refuses a backup that doesn't exist, a gap limit below 1, a backup that's
+// both going and protected, and more going backups in a row than the gap limit.
 pub fn Forecaster.plan(
   self,
   wanted: Int,
@@ -287,27 +289,13 @@ pub fn Forecaster.plan(
   gap_limit: Int? = none,
   going: [Int] = [],
 ) -> Plan fails Invalid {
-  claim succeeds
-    == ((every backup in protected { 0 <= backup < @backup_count })
-      and (every backup in going { 0 <= backup < @backup_count and not protected.has(backup) })
-      and if gap_limit is some(limit) {
-        limit >= 1 and every first in going { not are_all_going(first, first + limit, going) }
-      })
+  claim succeeds == can_plan(@backup_count, protected, gap_limit, going)
+  claim if fails problem {
+    is_fault_of_plan(problem, @backup_count, protected, gap_limit, going)
+  }
 
   claim if succeeds {
     (result is :not_needed) == (wanted <= 0 and going.is_empty())
-  }
-
-  claim if fails problem {
-    (problem is :no_such_backup(backup)
-        and (protected.has(backup) or going.has(backup))
-        and not (0 <= backup < @backup_count))
-      or (problem is :gap_limit_below_one(limit) and gap_limit == limit and limit < 1)
-      or (problem is :going_but_protected(backup) and going.has(backup) and protected.has(backup))
-      or (problem is :going_over_gap_limit(run)
-        and are_all_going(run.first, run.last, going)
-        and gap_limit is some(limit)
-        and run.last - run.first + 1 > limit)
   }
 
   claim never panics
@@ -362,19 +350,12 @@ pub fn Forecaster.plan(
       }
   }
 
-  is_protected = mark_backups(protected, @backup_count)
-  is_going = mark_backups(going, @backup_count)
-  if gap_limit is some(limit) and limit < 1 { fail :gap_limit_below_one(limit) }
+  (is_protected, is_going) = check_plan(@backup_count, protected, gap_limit, going)
   if wanted <= 0 and going.is_empty() { return :not_needed }
-
-  for backup in going {
-    if is_protected[backup] { fail :going_but_protected(backup) }
-  }
 
   firsts = first_backups(is_going)
   if gap_limit is some(limit) {
-    proof going_runs_are_found(firsts, going, limit)
-    check_going_runs(firsts, limit)
+    proof empty_runs_keep_to_limit(firsts, going, limit)
   }
 
   longest = longest_runs(firsts, is_protected, gap_limit)
@@ -405,31 +386,4 @@ inline fn Forecaster.frees_at_least(self, wanted: Int, run: Run) -> Bool {
     == (0 <= run.first <= run.last < @backup_count and freed_bytes(@chunks, [run]) >= wanted)
 
   0 <= run.first <= run.last < @backup_count and @price(run.first, run.last) >= wanted
-}
-
-// Returns whether each backup is one of those chosen.
-fn mark_backups(chosen: [Int], backup_count: Size) -> List<Bool> fails Invalid {
-  claim succeeds == every backup in chosen { 0 <= backup < backup_count }
-  claim if succeeds {
-    result.size == backup_count
-      and every backup in 0..backup_count { result[backup] == chosen.has(backup) }
-  }
-
-  var marks = List.filled(backup_count, false)
-  for backup in chosen {
-    check_backup(backup, backup_count)
-    marks[backup] = true
-  }
-
-  marks
-}
-
-fn check_run(run: Run, backup_count: Size) fails Invalid {
-  check_backup(run.first, backup_count)
-  check_backup(run.last, backup_count)
-  if run.first > run.last { fail :reversed(run) }
-}
-
-fn check_backup(backup: Int, backup_count: Size) fails Invalid {
-  if not (0 <= backup < backup_count) { fail :no_such_backup(backup) }
 }

@@ -33,16 +33,6 @@ fn run_end(firsts: [Size], start: Size, length: Size) -> Int {
   firsts[start + length + 1] - 1
 }
 
-// No plan can keep to a gap limit that the going backups break by themselves.
-fn check_going_runs(firsts: [Size], gap_limit: Int) fails Invalid {
-  claim succeeds == going_runs_fit(firsts, gap_limit)
-
-  for start in 0..firsts.size - 1 {
-    (first, end) = (firsts[start], run_end(firsts, start, 0))
-    if end - first > gap_limit { fail :going_over_gap_limit(Run { first, last: end - 1 }) }
-  }
-}
-
 // Returns the greatest length that a run may have, for each start but the last.
 fn longest_runs(firsts: [Size], is_protected: [Bool], gap_limit: Int?) -> List<Size> {
   proved require are_firsts(firsts, is_protected.size)

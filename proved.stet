@@ -106,6 +106,20 @@ pub proof fn a_plan_loses_the_fewest_other_backups(
   }
 }
 
+proof fn just_the_going_backups_are_allowed(
+  set: [Run],
+  backup_count: Size,
+  protected: [Int],
+  gap_limit: Int?,
+  going: [Int],
+) {
+  require forecaster.can_plan(backup_count, protected, gap_limit, going)
+  require every backup: Int { runs.covers(set, backup) == going.has(backup) }
+
+  claim forecaster.is_allowed(set, backup_count, protected, gap_limit)
+  claim forecaster.includes_all(set, going) and others_lost(set, going, backup_count) == 0
+}
+
 // No restore point is given up for nothing. `going_runs` is the going backups, as runs.
 pub proof fn going_backups_that_free_enough_cost_no_others(
   backups: Forecaster,
@@ -125,7 +139,7 @@ pub proof fn going_backups_that_free_enough_cost_no_others(
       and backups.freed_by_all(going_runs) >= wanted {
     plan is :delete(deletion) and others_lost(deletion.runs, going, count) == 0
   } by {
-    prove forecaster.is_allowed(going_runs, count, protected, gap_limit)
+    just_the_going_backups_are_allowed(going_runs, count, protected, gap_limit, going)
     a_plan_loses_the_fewest_other_backups(backups, wanted, protected, gap_limit, going, going_runs)
   }
 }
@@ -145,8 +159,10 @@ pub proof fn asking_for_nothing_gets_the_going_backups(
       and others_lost(deletion.runs, going, backups.backup_count) == 0
   } by {
     alone = going.map(backup => Run { first: backup, last: backup })
+    prove every backup: Int { runs.covers(alone, backup) == going.has(backup) }
+    just_the_going_backups_are_allowed(alone, backups.backup_count, protected, gap_limit, going)
     prove forecaster.freed_bytes(backups.chunks, alone) >= 0
-    going_backups_that_free_enough_cost_no_others(backups, 0, protected, gap_limit, going, alone)
+    going_backups_are_a_fixed_cost(going, backups.backup_count)
   }
 }
 

@@ -65,6 +65,15 @@ pub spec fn agree_before(set: [Run], other: [Run], end: Int) -> Bool {
   every backup in 0..end { runs.covers(set, backup) == runs.covers(other, backup) }
 }
 
+// Whether a plan has to accept these arguments.
+pub spec fn can_plan(backup_count: Int, protected: [Int], gap_limit: Int?, going: [Int]) -> Bool {
+  (every backup in protected { 0 <= backup < backup_count })
+    and (every backup in going { 0 <= backup < backup_count and not protected.has(backup) })
+    and if gap_limit is some(limit) {
+      limit >= 1 and every first in going { not are_all_going(first, first + limit, going) }
+    }
+}
+
 // Whether the failure says something that's really wrong with the run.
 pub spec fn is_fault_of_run(problem: Invalid, run: Run, backup_count: Int) -> Bool {
   match problem {
@@ -89,5 +98,25 @@ pub spec fn is_fault_of_chunk(
     :negative_size(size) => size == chunk.size and size < 0
     :too_many_bytes => total_size(earlier) + chunk.size > Int.max_value()
     :gap_limit_below_one(_) | :going_but_protected(_) | :going_over_gap_limit(_) => false
+  }
+}
+
+// The same for a plan's arguments.
+pub spec fn is_fault_of_plan(
+  problem: Invalid,
+  backup_count: Int,
+  protected: [Int],
+  gap_limit: Int?,
+  going: [Int],
+) -> Bool {
+  match problem {
+    :no_such_backup(backup) =>
+      (protected.has(backup) or going.has(backup)) and not (0 <= backup < backup_count)
+    :gap_limit_below_one(limit) => gap_limit == limit and limit < 1
+    :going_but_protected(backup) => going.has(backup) and protected.has(backup)
+    :going_over_gap_limit(run) => are_all_going(run.first, run.last, going)
+      and gap_limit is some(limit)
+      and run.last - run.first + 1 > limit
+    :reversed(_) | :negative_size(_) | :too_many_bytes => false
   }
 }

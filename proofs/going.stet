@@ -16,32 +16,18 @@ spec fn going_runs_fit(firsts: [Size], gap_limit: Int) -> Bool {
   every start in 0..firsts.size - 1 { firsts[start + 1] - 1 - firsts[start] <= gap_limit }
 }
 
-// The last start, from this one on, whose run begins no later than the backup.
-spec fn start_for(firsts: [Size], backup: Int, start: Int) -> Int {
-  require 0 <= start < firsts.size - 1, firsts[start] <= backup < backups_in(firsts)
-
-  decreases firsts.size - start
-  claim 0 <= result < firsts.size - 1 and firsts[result] <= backup < firsts[result + 1]
-
-  if backup < firsts[start + 1] { start } else { start_for(firsts, backup, start + 1) }
-}
-
 // The runs of length 0 are just the runs of going backups.
-proof fn going_runs_are_found(firsts: [Size], going: [Int], gap_limit: Int) {
+proof fn empty_runs_keep_to_limit(firsts: [Size], going: [Int], gap_limit: Int) {
   require are_firsts(firsts, backups_in(firsts)), are_firsts_for(firsts, going), gap_limit >= 1
+  require every first in going { not are_all_going(first, first + gap_limit, going) }
 
-  claim every start in 0..firsts.size - 1 {
+  claim going_runs_fit(firsts, gap_limit)
+
+  prove every start in 0..firsts.size - 1 {
     are_all_going(firsts[start], firsts[start + 1] - 2, going)
   }
 
-  claim going_runs_fit(firsts, gap_limit)
-    == every first in going { not are_all_going(first, first + gap_limit, going) }
-
-  if going_runs_fit(firsts, gap_limit) {
-    prove every first in going { not are_all_going(first, first + gap_limit, going) } by {
-      prove not going.has(firsts[start_for(firsts, first, 0) + 1] - 1)
-    }
-  } else {
+  if not going_runs_fit(firsts, gap_limit) {
     prove any start in 0..firsts.size - 1 {
       going.has(firsts[start]) and are_all_going(firsts[start], firsts[start] + gap_limit, going)
     }
