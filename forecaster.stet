@@ -18,6 +18,7 @@ import ./grid/tally { Tally }
 import ./grid/weights { Point, corner_weight, grid_weight, rectangle_weight }
 import ./runs
 import ./search
+import ./starts { Starts, are_all_marked, going_runs_fit }
 
 // A stored chunk of `size` bytes, with the first and last backups that hold it. Give it once, even
 // if it left and came back. It counts as held by every backup in between, so a price is then never
@@ -353,16 +354,12 @@ pub fn Forecaster.plan(
   (is_protected, is_going) = check_plan(@backup_count, protected, gap_limit, going)
   if wanted <= 0 and going.is_empty() { return :not_needed }
 
-  firsts = first_backups(is_going)
-  if gap_limit is some(limit) {
-    proof empty_runs_keep_to_limit(firsts, going, limit)
-  }
-
-  longest = longest_runs(firsts, is_protected, gap_limit)
-  proof limits_are_the_rules(firsts, longest, protected, gap_limit, going)
+  proof accepted_runs_fit(is_going, going, gap_limit)
+  starts = Starts.new(is_protected, is_going, gap_limit)
+  proof limits_are_the_rules(starts, protected, gap_limit, going)
 
   // Every set frees 0 or more, so wanting less is the same as wanting 0.
-  @best_plan(max(wanted, 0), firsts, longest)
+  @best_plan(max(wanted, 0), starts)
 }
 
 // Returns the size of the forecaster's tables.

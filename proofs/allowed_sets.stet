@@ -3,60 +3,40 @@
 
 part of forecaster
 
-spec fn is_too_long(firsts: [Size], start: Int, length: Int, gap_limit: Int?) -> Bool {
-  gap_limit is some(limit)
-    and first_at(firsts, start + length + 1) - 1 - first_at(firsts, start) > limit
-}
-
-// One item of longest_runs' result. The end, a protected backup or the gap limit stops the run.
-spec fn is_longest(
-  firsts: [Size],
-  start: Int,
-  length: Int,
-  is_protected: [Bool],
-  gap_limit: Int?,
-) -> Bool {
-  not is_too_long(firsts, start, length, gap_limit)
-    and (length == 0 or is_protected.get(first_at(firsts, start + 1) - 1) == false)
-    and (start + length == firsts.size - 2
-      or is_protected.get(first_at(firsts, start + length + 1) - 1) == true
-      or is_too_long(firsts, start, length + 1, gap_limit))
-}
-
-// longest_runs' result, in terms of the caller's arguments.
-spec fn are_limits_for(firsts: [Size], longest: [Size], protected: [Int], gap_limit: Int?) -> Bool {
+// What Starts.new claims of the longest runs, in terms of the caller's arguments.
+spec fn are_limits_for(starts: Starts, protected: [Int], gap_limit: Int?) -> Bool {
   opaque
 
-  every start, length in longest {
-    not is_too_long(firsts, start, length, gap_limit)
-      and (length == 0 or not protected.has(first_at(firsts, start + 1) - 1))
-      and (start + length == firsts.size - 2
-        or protected.has(first_at(firsts, start + length + 1) - 1)
-        or is_too_long(firsts, start, length + 1, gap_limit))
+  every start, length in starts.longest {
+    not starts.is_too_long(start, length, gap_limit)
+      and (length == 0 or not protected.has(starts.backup_of(start)))
+      and (start + length == starts.other_count
+        or protected.has(starts.backup_of(start + length))
+        or starts.is_too_long(start, length + 1, gap_limit))
   }
 }
 
-spec fn keeps_to_limits(run: Run, firsts: [Size], longest: [Size]) -> Bool {
+spec fn keeps_to_limits(run: Run, starts: Starts) -> Bool {
   opaque
 
-  any start, length in longest {
-    run.first == first_at(firsts, start) and run.last + 1 < first_at(firsts, start + length + 1)
+  any start, length in starts.longest {
+    run.first == starts.first_backup(start) and run.last < starts.backup_of(start + length)
   }
 }
 
 // Whether the runs keep to the limits, a survivor follows each of them before `start`, and they
 // have the going backups up to there.
-spec fn is_laid_out(set: [Run], firsts: [Size], longest: [Size], start: Int) -> Bool {
-  0 <= start < firsts.size
+spec fn is_laid_out(set: [Run], starts: Starts, start: Int) -> Bool {
+  0 <= start <= starts.size
     and runs.are_apart(set)
-    and has_going(set, firsts, firsts[start] - 1)
+    and has_going(set, starts, starts.first_backup(start) - 1)
     and every run in set {
-      0 <= run.first <= run.last < firsts[start] - 1 and keeps_to_limits(run, firsts, longest)
+      0 <= run.first <= run.last < starts.first_backup(start) - 1 and keeps_to_limits(run, starts)
     }
 }
 
-spec fn with_run(set: [Run], firsts: [Size], start: Size, length: Size) -> [Run] {
-  (first, end) = (first_at(firsts, start), first_at(firsts, start + length + 1) - 1)
+spec fn with_run(set: [Run], starts: Starts, start: Size, length: Size) -> [Run] {
+  (first, end) = (starts.first_backup(start), starts.backup_of(start + length))
   if first < end { set + [Run { first, last: end - 1 }] } else { set }
 }
 
@@ -74,45 +54,28 @@ proof fn allowed_run_is_short(
   claim if gap_limit is some(limit) and first < end { end - first <= limit }
 }
 
-proof fn allowed_is_within(
-  set: [Run],
-  firsts: [Size],
-  longest: [Size],
-  protected: [Int],
-  gap_limit: Int?,
-) {
-  spec backup_count = backups_in(firsts)
+proof fn allowed_is_within(set: [Run], starts: Starts, protected: [Int], gap_limit: Int?) {
+  require are_limits_for(starts, protected, gap_limit)
+  require is_allowed(set, starts.backup_count, protected, gap_limit),
+    has_going(set, starts, starts.backup_count)
 
-  require are_limits(firsts, longest, backup_count)
-  require are_limits_for(firsts, longest, protected, gap_limit)
-  require is_allowed(set, backup_count, protected, gap_limit), has_going(set, firsts, backup_count)
+  claim is_within(set, starts)
 
-  claim is_within(set, firsts, longest)
-
-  prove every start in 0..longest.size {
-    next_kept(set, firsts, start) <= start + longest[start]
+  prove every start in 0..starts.size {
+    next_kept(set, starts, start) <= start + starts.longest[start]
   } by {
-    end = firsts[next_kept(set, firsts, start) + 1] - 1
-    allowed_run_is_short(set, backup_count, protected, gap_limit, firsts[start], end)
+    (first, end) = (starts.first_backup(start), starts.backup_of(next_kept(set, starts, start)))
+    allowed_run_is_short(set, starts.backup_count, protected, gap_limit, first, end)
   }
 }
 
-proof fn laid_out_is_allowed(
-  set: [Run],
-  firsts: [Size],
-  longest: [Size],
-  protected: [Int],
-  gap_limit: Int?,
-) {
-  spec backup_count = backups_in(firsts)
-
-  require are_limits(firsts, longest, backup_count)
-  require are_limits_for(firsts, longest, protected, gap_limit)
-  require is_laid_out(set, firsts, longest, longest.size)
-  require every backup in protected { is_other(firsts, backup) }
+proof fn laid_out_is_allowed(set: [Run], starts: Starts, protected: [Int], gap_limit: Int?) {
+  require are_limits_for(starts, protected, gap_limit)
+  require is_laid_out(set, starts, starts.size)
+  require every backup in protected { starts.is_other(backup) }
   require if gap_limit is some(limit) { limit >= 1 }
 
-  claim is_allowed(set, backup_count, protected, gap_limit)
+  claim is_allowed(set, starts.backup_count, protected, gap_limit)
   claim every run in set {
     every backup in protected { backup < run.first or backup > run.last }
   }
@@ -125,31 +88,22 @@ proof fn laid_out_is_allowed(
 }
 
 // Carries best_plan's claims, which are about the limits, over to the caller's terms.
-proof fn limits_are_the_rules(
-  firsts: [Size],
-  longest: [Size],
-  protected: [Int],
-  gap_limit: Int?,
-  going: [Int],
-) {
-  spec backup_count = backups_in(firsts)
-
-  require are_limits(firsts, longest, backup_count)
-  require are_limits_for(firsts, longest, protected, gap_limit), are_firsts_for(firsts, going)
-  require every backup in protected { is_other(firsts, backup) }
+proof fn limits_are_the_rules(starts: Starts, protected: [Int], gap_limit: Int?, going: [Int]) {
+  require are_limits_for(starts, protected, gap_limit), skips_going(starts, going)
+  require every backup in protected { starts.is_other(backup) }
   require if gap_limit is some(limit) { limit >= 1 }
 
   claim every set: List<Run> {
-    if is_allowed(set, backup_count, protected, gap_limit) and includes_all(set, going) {
-      is_within(set, firsts, longest)
+    if is_allowed(set, starts.backup_count, protected, gap_limit) and includes_all(set, going) {
+      is_within(set, starts)
     }
   } by {
-    allowed_is_within(set, firsts, longest, protected, gap_limit)
+    allowed_is_within(set, starts, protected, gap_limit)
   }
 
   claim every set: List<Run> {
-    if is_laid_out(set, firsts, longest, longest.size) {
-      is_allowed(set, backup_count, protected, gap_limit)
+    if is_laid_out(set, starts, starts.size) {
+      is_allowed(set, starts.backup_count, protected, gap_limit)
         and includes_all(set, going)
         and every run in set {
           (every backup in protected { backup < run.first or backup > run.last })
@@ -157,205 +111,155 @@ proof fn limits_are_the_rules(
         }
     }
   } by {
-    laid_out_is_allowed(set, firsts, longest, protected, gap_limit)
+    laid_out_is_allowed(set, starts, protected, gap_limit)
   }
 
   claim every set: List<Run> {
     if includes_all(set, going) {
-      deleted_count(set, backup_count) == count_from(set, firsts, 0) + going_count(firsts)
+      deleted_count(set, starts.backup_count) == count_from(set, starts, 0) + going_count(starts)
     }
   } by {
-    going_adds_to_count(set, firsts, firsts.size - 2)
+    going_adds_to_count(set, starts, starts.other_count)
   }
 }
 
 proof fn counts_add_up(
   fewer: [Run],
   more: [Run],
-  firsts: [Size],
+  starts: Starts,
   first: Int,
   end: Int,
   start: Int,
 ) {
-  spec other_count = firsts.size - 2
+  spec other_count = starts.other_count
 
   require first <= end <= other_count, 0 <= start <= other_count
   require every other in 0..other_count {
-    Int(has_other(more, firsts, other))
-      == Int(has_other(fewer, firsts, other)) + Int(first <= other < end)
+    Int(has_other(more, starts, other))
+      == Int(has_other(fewer, starts, other)) + Int(first <= other < end)
   }
 
   decreases other_count - start
 
-  claim count_from(more, firsts, start)
-    == count_from(fewer, firsts, start) + max(end - max(first, start), 0)
+  claim count_from(more, starts, start)
+    == count_from(fewer, starts, start) + max(end - max(first, start), 0)
 
-  if start < other_count { counts_add_up(fewer, more, firsts, first, end, start + 1) }
+  if start < other_count { counts_add_up(fewer, more, starts, first, end, start + 1) }
 }
 
-proof fn run_is_added(
-  chunks: [Chunk],
-  backup_count: Int,
-  firsts: [Size],
-  longest: [Size],
-  set: [Run],
-  start: Size,
-  length: Size,
-) {
-  spec more = with_run(set, firsts, start, length)
+proof fn run_is_added(chunks: [Chunk], starts: Starts, set: [Run], start: Size, length: Size) {
+  spec more = with_run(set, starts, start, length)
 
-  require are_valid(chunks, backup_count), are_limits(firsts, longest, backup_count)
-  require is_laid_out(set, firsts, longest, start), start < longest.size, length <= longest[start]
+  require are_valid(chunks, starts.backup_count)
+  require is_laid_out(set, starts, start), start < starts.size, length <= starts.longest[start]
 
-  claim is_laid_out(more, firsts, longest, start + length + 1)
+  claim is_laid_out(more, starts, start + length + 1)
   claim freed_bytes(chunks, more)
-    == freed_bytes(chunks, set) + run_bytes(chunks, firsts, start, length)
+    == freed_bytes(chunks, set) + run_bytes(chunks, starts, start, length)
   claim freed_bytes(chunks, more) <= total_size(chunks)
-  claim count_from(more, firsts, 0) == count_from(set, firsts, 0) + length
+  claim count_from(more, starts, 0) == count_from(set, starts, 0) + length
 
-  (first, end) = (firsts[start], firsts[start + length + 1] - 1)
+  (first, end) = (starts.first_backup(start), starts.backup_of(start + length))
 
-  counts_add_up(set, more, firsts, start, start + length, 0)
+  counts_add_up(set, more, starts, start, start + length, 0)
   if first < end {
-    apart_runs_add_up(chunks, backup_count, more, set.size)
-    run_frees_between(chunks, backup_count, more[set.size])
+    apart_runs_add_up(chunks, starts.backup_count, more, set.size)
+    run_frees_between(chunks, starts.backup_count, more[set.size])
   }
 }
 
-spec fn is_reached(chunks: [Chunk], firsts: [Size], longest: [Size], freed: Int) -> Bool {
+spec fn is_reached(chunks: [Chunk], starts: Starts, freed: Int) -> Bool {
   any set: List<Run> {
-    is_laid_out(set, firsts, longest, longest.size) and freed_bytes(chunks, set) == freed
+    is_laid_out(set, starts, starts.size) and freed_bytes(chunks, set) == freed
   }
 }
 
 // A length for the first run that gives most_among's result.
 spec fn length_for_most(
   chunks: [Chunk],
-  firsts: [Size],
-  longest: [Size],
+  starts: Starts,
   start: Int,
   shortest: Int,
   tried: Int,
 ) -> Int {
-  require start < longest.size, 0 <= shortest < tried, are_valid(chunks, backups_in(firsts))
+  require start < starts.size, 0 <= shortest < tried, are_valid(chunks, starts.backup_count)
 
   claim shortest <= result < tried
-  claim most_among(chunks, firsts, longest, start, shortest, tried)
-    == run_bytes(chunks, firsts, start, result)
-      + most_from(chunks, firsts, longest, start + result + 1)
+  claim most_among(chunks, starts, start, shortest, tried)
+    == run_bytes(chunks, starts, start, result) + most_from(chunks, starts, start + result + 1)
 
   if tried - 1 > shortest
-      and most_among(chunks, firsts, longest, start, shortest, tried - 1)
-        == most_among(chunks, firsts, longest, start, shortest, tried) {
-    length_for_most(chunks, firsts, longest, start, shortest, tried - 1)
+      and most_among(chunks, starts, start, shortest, tried - 1)
+        == most_among(chunks, starts, start, shortest, tried) {
+    length_for_most(chunks, starts, start, shortest, tried - 1)
   } else {
     tried - 1
   }
 }
 
-proof fn most_is_reached(
-  chunks: [Chunk],
-  backup_count: Int,
-  firsts: [Size],
-  longest: [Size],
-  earlier: [Run],
-  start: Size,
-) {
-  require are_valid(chunks, backup_count), are_limits(firsts, longest, backup_count)
-  require is_laid_out(earlier, firsts, longest, start), earlier.size <= start
+proof fn most_is_reached(chunks: [Chunk], starts: Starts, earlier: [Run], start: Size) {
+  require are_valid(chunks, starts.backup_count)
+  require is_laid_out(earlier, starts, start), earlier.size <= start
 
-  decreases longest.size - start
-  claim is_reached(
-    chunks,
-    firsts,
-    longest,
-    freed_bytes(chunks, earlier) + most_from(chunks, firsts, longest, start),
-  )
+  decreases starts.size - start
+  claim is_reached(chunks, starts, freed_bytes(chunks, earlier) + most_from(chunks, starts, start))
 
-  if start < longest.size {
-    shortest = shortest_needed(longest, start)
-    length = length_for_most(chunks, firsts, longest, start, shortest, longest[start] + 1)
-    run_is_added(chunks, backup_count, firsts, longest, earlier, start, length)
-    most_is_reached(
-      chunks,
-      backup_count,
-      firsts,
-      longest,
-      with_run(earlier, firsts, start, length),
-      start + length + 1,
-    )
+  if start < starts.size {
+    shortest = starts.shortest_needed(start)
+    length = length_for_most(chunks, starts, start, shortest, starts.longest[start] + 1)
+    run_is_added(chunks, starts, earlier, start, length)
+    most_is_reached(chunks, starts, with_run(earlier, starts, start, length), start + length + 1)
   }
 }
 
 // So a table that's as wide as the history has a set for any amount that's within reach.
-proof fn some_count_frees_most(
-  chunks: [Chunk],
-  backup_count: Int,
-  firsts: [Size],
-  longest: [Size],
-) {
-  require are_valid(chunks, backup_count), are_limits(firsts, longest, backup_count)
+proof fn some_count_frees_most(chunks: [Chunk], starts: Starts) {
+  require are_valid(chunks, starts.backup_count)
 
-  claim is_reached(chunks, firsts, longest, most_from(chunks, firsts, longest, 0))
-  claim any count in 0..longest.size {
-    best_from(chunks, firsts, longest, 0, count) >= most_from(chunks, firsts, longest, 0)
+  claim is_reached(chunks, starts, most_from(chunks, starts, 0))
+  claim any count in 0..starts.size {
+    best_from(chunks, starts, 0, count) >= most_from(chunks, starts, 0)
   }
 
-  nothing_is_freed(chunks, backup_count)
-  most_is_reached(chunks, backup_count, firsts, longest, [], 0)
+  nothing_is_freed(chunks, starts.backup_count)
+  most_is_reached(chunks, starts, [], 0)
   prove every set: List<Run> {
-    if is_laid_out(set, firsts, longest, longest.size) {
-      freed_bytes(chunks, set) <= best_from(chunks, firsts, longest, 0, count_from(set, firsts, 0))
+    if is_laid_out(set, starts, starts.size) {
+      freed_bytes(chunks, set) <= best_from(chunks, starts, 0, count_from(set, starts, 0))
     }
   } by {
-    laid_out_is_within(set, firsts, longest)
-    tables_bound_set(chunks, backup_count, firsts, longest, set)
+    laid_out_is_within(set, starts)
+    tables_bound_set(chunks, starts, set)
   }
 }
 
-proof fn laid_out_is_within(set: [Run], firsts: [Size], longest: [Size]) {
-  require are_limits(firsts, longest, backups_in(firsts)),
-    is_laid_out(set, firsts, longest, longest.size)
+proof fn laid_out_is_within(set: [Run], starts: Starts) {
+  require is_laid_out(set, starts, starts.size)
 
-  claim is_within(set, firsts, longest)
+  claim is_within(set, starts)
 
   prove every run in set { not runs.covers(set, run.last + 1) }
 }
 
-proof fn tables_bound_set(
-  chunks: [Chunk],
-  backup_count: Int,
-  firsts: [Size],
-  longest: [Size],
-  set: [Run],
-) {
-  require are_valid(chunks, backup_count),
-    are_limits(firsts, longest, backup_count),
-    is_within(set, firsts, longest)
+proof fn tables_bound_set(chunks: [Chunk], starts: Starts, set: [Run]) {
+  require are_valid(chunks, starts.backup_count), is_within(set, starts)
 
-  claim freed_bytes(chunks, set) <= most_from(chunks, firsts, longest, 0)
-  claim freed_bytes(chunks, set)
-    <= best_from(chunks, firsts, longest, 0, count_from(set, firsts, 0))
+  claim freed_bytes(chunks, set) <= most_from(chunks, starts, 0)
+  claim freed_bytes(chunks, set) <= best_from(chunks, starts, 0, count_from(set, starts, 0))
 
-  no_set_beats_most(chunks, backup_count, firsts, longest, set, 0)
-  no_set_beats_best(chunks, backup_count, firsts, longest, set, 0)
+  no_set_beats_most(chunks, starts, set, 0)
+  no_set_beats_best(chunks, starts, set, 0)
 }
 
-proof fn tables_bound_every_set(
-  chunks: [Chunk],
-  backup_count: Int,
-  firsts: [Size],
-  longest: [Size],
-) {
-  require are_valid(chunks, backup_count), are_limits(firsts, longest, backup_count)
+proof fn tables_bound_every_set(chunks: [Chunk], starts: Starts) {
+  require are_valid(chunks, starts.backup_count)
 
   claim every set: List<Run> {
-    if is_within(set, firsts, longest) {
-      freed_bytes(chunks, set) <= most_from(chunks, firsts, longest, 0)
-        and freed_bytes(chunks, set)
-          <= best_from(chunks, firsts, longest, 0, count_from(set, firsts, 0))
+    if is_within(set, starts) {
+      freed_bytes(chunks, set) <= most_from(chunks, starts, 0)
+        and freed_bytes(chunks, set) <= best_from(chunks, starts, 0, count_from(set, starts, 0))
     }
   } by {
-    tables_bound_set(chunks, backup_count, firsts, longest, set)
+    tables_bound_set(chunks, starts, set)
   }
 }

@@ -4,14 +4,8 @@
 part of forecaster
 
 // Whether a set would do for the plan.
-spec fn is_rival(
-  set: [Run],
-  chunks: [Chunk],
-  firsts: [Size],
-  longest: [Size],
-  wanted: Int,
-) -> Bool {
-  is_within(set, firsts, longest) and freed_bytes(chunks, set) >= wanted
+spec fn is_rival(set: [Run], chunks: [Chunk], starts: Starts, wanted: Int) -> Bool {
+  is_within(set, starts) and freed_bytes(chunks, set) >= wanted
 }
 
 // Before `start`, a rival has either lost the tie already, or deleted just what the plan has. Then
@@ -20,17 +14,17 @@ spec fn is_not_ahead(
   rival: [Run],
   set: [Run],
   chunks: [Chunk],
-  firsts: [Size],
+  starts: Starts,
   start: Int,
   left: Int,
   missing: Int,
 ) -> Bool {
   opaque
 
-  first = first_at(firsts, start)
-  is_older(set, rival, min(first, backups_in(firsts)))
-    or (agree_before(set, rival, min(first, backups_in(firsts)))
-      and count_from(rival, firsts, start) == left
+  first = starts.first_backup(start)
+  is_older(set, rival, min(first, starts.backup_count))
+    or (agree_before(set, rival, min(first, starts.backup_count))
+      and count_from(rival, starts, start) == left
       and freed_from(chunks, rival, first) >= missing)
 }
 
@@ -38,42 +32,39 @@ proof fn rival_stays_behind(
   rival: [Run],
   set: [Run],
   chunks: [Chunk],
-  firsts: [Size],
-  longest: [Size],
+  starts: Starts,
   start: Size,
   left: Int,
   missing: Int,
   length: Size,
 ) {
-  spec backup_count = backups_in(firsts)
-  spec (more, next) = (with_run(set, firsts, start, length), start + length + 1)
+  spec (more, next) = (with_run(set, starts, start, length), start + length + 1)
 
-  require are_valid(chunks, backup_count), are_limits(firsts, longest, backup_count)
-  require is_laid_out(set, firsts, longest, start), start < longest.size, length <= longest[start]
-  require is_within(rival, firsts, longest),
-    is_not_ahead(rival, set, chunks, firsts, start, left, missing)
-  require every longer in length + 1..=min(longest[start], left) {
-    falls_short(chunks, firsts, longest, start, left, longer, missing)
+  require are_valid(chunks, starts.backup_count)
+  require is_laid_out(set, starts, start), start < starts.size, length <= starts.longest[start]
+  require is_within(rival, starts), is_not_ahead(rival, set, chunks, starts, start, left, missing)
+  require every longer in length + 1..=min(starts.longest[start], left) {
+    falls_short(chunks, starts, start, left, longer, missing)
   }
 
   claim is_not_ahead(
     rival,
     more,
     chunks,
-    firsts,
+    starts,
     next,
     left - length,
-    missing - run_bytes(chunks, firsts, start, length),
+    missing - run_bytes(chunks, starts, start, length),
   )
 
-  if not is_older(set, rival, firsts[start]) {
-    kept = next_kept(rival, firsts, start)
-    no_set_beats_best(chunks, backup_count, firsts, longest, rival, start)
+  if not is_older(set, rival, starts.first_backup(start)) {
+    kept = next_kept(rival, starts, start)
+    no_set_beats_best(chunks, starts, rival, start)
 
     // The rival's run can't be longer than the plan's, and if it's shorter, it has lost the tie.
     prove kept <= start + length
-    run_is_unbroken(rival, firsts, start)
-    if kept == start + length { count_splits(rival, firsts, start) }
+    run_is_unbroken(rival, starts, start)
+    if kept == start + length { count_splits(rival, starts, start) }
   }
 }
 
@@ -82,8 +73,7 @@ proof fn rival_stays_behind(
 spec fn leads(
   set: [Run],
   chunks: [Chunk],
-  firsts: [Size],
-  longest: [Size],
+  starts: Starts,
   wanted: Int,
   count: Int,
   start: Int,
@@ -92,97 +82,81 @@ spec fn leads(
   opaque
 
   missing = wanted - freed_bytes(chunks, set)
-  count_from(set, firsts, 0) + left == count and every rival: List<Run> {
-    if is_rival(rival, chunks, firsts, longest, wanted) and count_from(rival, firsts, 0) == count {
-      is_not_ahead(rival, set, chunks, firsts, start, left, missing)
+  count_from(set, starts, 0) + left == count and every rival: List<Run> {
+    if is_rival(rival, chunks, starts, wanted) and count_from(rival, starts, 0) == count {
+      is_not_ahead(rival, set, chunks, starts, start, left, missing)
     }
   }
 }
 
-spec fn beats_rivals(
-  set: [Run],
-  chunks: [Chunk],
-  firsts: [Size],
-  longest: [Size],
-  wanted: Int,
-) -> Bool {
-  backup_count = backups_in(firsts)
-  count = count_from(set, firsts, 0)
+spec fn beats_rivals(set: [Run], chunks: [Chunk], starts: Starts, wanted: Int) -> Bool {
+  count = count_from(set, starts, 0)
   every rival: List<Run> {
-    if is_rival(rival, chunks, firsts, longest, wanted) {
-      count < count_from(rival, firsts, 0)
-        or (count == count_from(rival, firsts, 0) and not is_older(rival, set, backup_count))
+    if is_rival(rival, chunks, starts, wanted) {
+      count < count_from(rival, starts, 0)
+        or (count == count_from(rival, starts, 0) and not is_older(rival, set, starts.backup_count))
     }
   }
 }
 
-proof fn lead_begins(chunks: [Chunk], firsts: [Size], longest: [Size], wanted: Int, count: Int) {
-  spec backup_count = backups_in(firsts)
+proof fn lead_begins(chunks: [Chunk], starts: Starts, wanted: Int, count: Int) {
+  require are_valid(chunks, starts.backup_count)
 
-  require are_valid(chunks, backup_count), are_firsts(firsts, backup_count)
-
-  claim leads([], chunks, firsts, longest, wanted, count, 0, count)
+  claim leads([], chunks, starts, wanted, count, 0, count)
 }
 
 proof fn lead_is_kept(
   set: [Run],
   chunks: [Chunk],
-  firsts: [Size],
-  longest: [Size],
+  starts: Starts,
   wanted: Int,
   count: Int,
   start: Size,
   left: Int,
   length: Size,
 ) {
-  spec backup_count = backups_in(firsts)
-  spec (more, next) = (with_run(set, firsts, start, length), start + length + 1)
+  spec (more, next) = (with_run(set, starts, start, length), start + length + 1)
   spec missing = wanted - freed_bytes(chunks, set)
 
-  require are_valid(chunks, backup_count), are_limits(firsts, longest, backup_count)
-  require is_laid_out(set, firsts, longest, start), start < longest.size, length <= longest[start]
-  require leads(set, chunks, firsts, longest, wanted, count, start, left)
-  require every longer in length + 1..=min(longest[start], left) {
-    falls_short(chunks, firsts, longest, start, left, longer, missing)
+  require are_valid(chunks, starts.backup_count)
+  require is_laid_out(set, starts, start), start < starts.size, length <= starts.longest[start]
+  require leads(set, chunks, starts, wanted, count, start, left)
+  require every longer in length + 1..=min(starts.longest[start], left) {
+    falls_short(chunks, starts, start, left, longer, missing)
   }
 
-  claim leads(more, chunks, firsts, longest, wanted, count, next, left - length)
+  claim leads(more, chunks, starts, wanted, count, next, left - length)
 
-  run_is_added(chunks, backup_count, firsts, longest, set, start, length)
+  run_is_added(chunks, starts, set, start, length)
   still_missing = wanted - freed_bytes(chunks, more)
   prove every rival: List<Run> {
-    if is_rival(rival, chunks, firsts, longest, wanted) and count_from(rival, firsts, 0) == count {
-      is_not_ahead(rival, more, chunks, firsts, next, left - length, still_missing)
+    if is_rival(rival, chunks, starts, wanted) and count_from(rival, starts, 0) == count {
+      is_not_ahead(rival, more, chunks, starts, next, left - length, still_missing)
     }
   } by {
-    rival_stays_behind(rival, set, chunks, firsts, longest, start, left, missing, length)
+    rival_stays_behind(rival, set, chunks, starts, start, left, missing, length)
   }
 }
 
 proof fn leader_wins(
   set: [Run],
   chunks: [Chunk],
-  firsts: [Size],
-  longest: [Size],
+  starts: Starts,
   wanted: Int,
   count: Int,
   left: Size,
 ) {
-  spec backup_count = backups_in(firsts)
-
-  require are_limits(firsts, longest, backup_count),
-    is_laid_out(set, firsts, longest, longest.size),
-    set.size <= longest.size
-  require leads(set, chunks, firsts, longest, wanted, count, longest.size, left),
+  require is_laid_out(set, starts, starts.size), set.size <= starts.size
+  require leads(set, chunks, starts, wanted, count, starts.size, left),
     freed_bytes(chunks, set) >= wanted
   require every rival: List<Run> {
-    if is_rival(rival, chunks, firsts, longest, wanted) { count_from(rival, firsts, 0) >= count }
+    if is_rival(rival, chunks, starts, wanted) { count_from(rival, starts, 0) >= count }
   }
 
-  claim beats_rivals(set, chunks, firsts, longest, wanted)
+  claim beats_rivals(set, chunks, starts, wanted)
 
-  laid_out_is_within(set, firsts, longest)
+  laid_out_is_within(set, starts)
 
   // The plan would do too, so it can't have stopped short of the count.
-  prove is_rival(set, chunks, firsts, longest, wanted) and left == 0
+  prove is_rival(set, chunks, starts, wanted) and left == 0
 }
