@@ -10,7 +10,7 @@ pub module
 
 must only panic explicitly
 
-part terms, refusals, printing, planner
+part terms, refusals, printing, planner, planner_terms
 part proofs/forecaster, proofs/planner, proofs/allowed_sets, proofs/going, proofs/ties
 
 import ./grid/grid { Grid }

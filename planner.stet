@@ -6,6 +6,7 @@
 //
 // Every start, length and count here leaves out the going backups, as starts.stet explains. Only a
 // Run has the backups' own numbers. A table has a row for each start, and one more for the end.
+// The claims are stated in the terms of planner_terms.stet.
 
 part of forecaster
 

@@ -28,6 +28,13 @@ pub spec fn is_valid(chunk: Chunk, backup_count: Int) -> Bool {
 
 pub spec fn total_size(chunks: [Chunk]) -> Int { chunks.sum(chunk => chunk.size) }
 
+// Whether the grid's points are the chunks, in the same order.
+spec fn are_points_of(points: [Point], chunks: [Chunk]) -> Bool {
+  points.size == chunks.size and every at, chunk in chunks {
+    points[at].x == chunk.first and points[at].y == chunk.last and points[at].weight == chunk.size
+  }
+}
+
 // Whether a set of backups has none that's protected, and no more in a row than the gap limit. Its
 // runs may touch, overlap or repeat, and be in any order.
 pub spec fn is_allowed(set: [Run], backup_count: Int, protected: [Int], gap_limit: Int?) -> Bool {

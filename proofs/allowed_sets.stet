@@ -16,25 +16,6 @@ spec fn are_limits_for(starts: Starts, protected: [Int], gap_limit: Int?) -> Boo
   }
 }
 
-spec fn keeps_to_limits(run: Run, starts: Starts) -> Bool {
-  opaque
-
-  any start, length in starts.longest {
-    run.first == starts.first_backup(start) and run.last < starts.backup_of(start + length)
-  }
-}
-
-// Whether the runs keep to the limits, a survivor follows each of them before `start`, and they
-// have the going backups up to there.
-spec fn is_laid_out(set: [Run], starts: Starts, start: Int) -> Bool {
-  0 <= start <= starts.size
-    and runs.are_apart(set)
-    and has_going(set, starts, starts.first_backup(start) - 1)
-    and every run in set {
-      0 <= run.first <= run.last < starts.first_backup(start) - 1 and keeps_to_limits(run, starts)
-    }
-}
-
 spec fn with_run(set: [Run], starts: Starts, start: Size, length: Size) -> [Run] {
   (first, end) = (starts.first_backup(start), starts.backup_of(start + length))
   if first < end { set + [Run { first, last: end - 1 }] } else { set }
@@ -165,12 +146,6 @@ proof fn run_is_added(chunks: [Chunk], starts: Starts, set: [Run], start: Size, 
   if first < end {
     apart_runs_add_up(chunks, starts.backup_count, more, set.size)
     run_frees_between(chunks, starts.backup_count, more[set.size])
-  }
-}
-
-spec fn is_reached(chunks: [Chunk], starts: Starts, freed: Int) -> Bool {
-  any set: List<Run> {
-    is_laid_out(set, starts, starts.size) and freed_bytes(chunks, set) == freed
   }
 }
 

@@ -2,12 +2,6 @@
 
 part of forecaster
 
-spec fn are_points_of(points: [Point], chunks: [Chunk]) -> Bool {
-  points.size == chunks.size and every at, chunk in chunks {
-    points[at].x == chunk.first and points[at].y == chunk.last and points[at].weight == chunk.size
-  }
-}
-
 spec fn are_valid(chunks: [Chunk], backup_count: Int) -> Bool {
   every chunk in chunks { is_valid(chunk, backup_count) }
 }

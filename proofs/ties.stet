@@ -3,11 +3,6 @@
 
 part of forecaster
 
-// Whether a set would do for the plan.
-spec fn is_rival(set: [Run], chunks: [Chunk], starts: Starts, wanted: Int) -> Bool {
-  is_within(set, starts) and freed_bytes(chunks, set) >= wanted
-}
-
 // Before `start`, a rival has either lost the tie already, or deleted just what the plan has. Then
 // it has as many backups left to delete, and they free what's missing.
 spec fn is_not_ahead(
@@ -85,16 +80,6 @@ spec fn leads(
   count_from(set, starts, 0) + left == count and every rival: List<Run> {
     if is_rival(rival, chunks, starts, wanted) and count_from(rival, starts, 0) == count {
       is_not_ahead(rival, set, chunks, starts, start, left, missing)
-    }
-  }
-}
-
-spec fn beats_rivals(set: [Run], chunks: [Chunk], starts: Starts, wanted: Int) -> Bool {
-  count = count_from(set, starts, 0)
-  every rival: List<Run> {
-    if is_rival(rival, chunks, starts, wanted) {
-      count < count_from(rival, starts, 0)
-        or (count == count_from(rival, starts, 0) and not is_older(rival, set, starts.backup_count))
     }
   }
 }
