@@ -2,42 +2,6 @@
 
 part of grid
 
-// The sample leads to the entries that make up the rest of the corner's weight.
-spec fn answers_corner(
-  sample: Sample,
-  start: Size,
-  layout: [Section],
-  band_bits: Shift,
-  points: [Point],
-  x: Int,
-  y: Size,
-) -> Bool {
-  opaque
-
-  section = layout.get(start / block_size) else return false
-  has_section(layout, section)
-    and section.start == start
-    and start <= sample.end <= section.end()
-    and agree_above(section.before(sample.end), y, band_bits)
-    and sample.earlier_weight + weight_up_to(section.before(sample.end), y)
-      == corner_weight(points, x, y)
-}
-
-spec fn answers_row(
-  band: Band,
-  samples: [Sample],
-  layout: [Section],
-  band_bits: Shift,
-  points: [Point],
-  y: Size,
-) -> Bool {
-  opaque
-
-  band.first_sample + y < samples.size and every x in 0..=y {
-    answers_corner(samples[band.first_sample + x], band.start, layout, band_bits, points, x, y)
-  }
-}
-
 proof fn row_is_still_answered(
   band: Band,
   samples: [Sample],

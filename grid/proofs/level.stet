@@ -1,52 +1,6 @@
-// How a level's tables stand for its sections, and why its lookups are right.
+// Why a level's tables stand for its sections, and why its lookups are right.
 
 part of level
-
-spec fn has_weights(stored: WeightWords, layout: [Section]) -> Bool {
-  stored.lows.size <= 2 * layout.size and every half in 0..stored.lows.size {
-    are_weights_of(stored.half(half), layout[half / 2], half * half_block)
-  }
-}
-
-spec fn has_digits(blocks: [Digits], layout: [Section], shift: Shift) -> Bool {
-  blocks.size <= layout.size and every block, digits in blocks {
-    are_digits_of(digits, layout[block], block * block_size, shift)
-  }
-}
-
-spec fn are_weights_of(half: [Int], section: Section, start: Int) -> Bool {
-  opaque
-
-  half.size == half_block and every k in 0..half_block { half[k] == section.weight_at(start + k) }
-}
-
-spec fn are_digits_of(
-  digits: [DigitOrPadding],
-  section: Section,
-  start: Int,
-  shift: Shift,
-) -> Bool {
-  opaque
-
-  every k in 0..digits.size { digits[k] == section.digit_at(start + k, shift) }
-}
-
-spec fn marks(bits: u32, digits: Digits, digit: Int) -> Bool {
-  opaque
-
-  every k in 0..block_size { has_bit(bits, k) == (digits[k] <= digit) }
-}
-
-spec fn are_rows_of(parts: [RowPart; radix], section: Section, start: Int, shift: Shift) -> Bool {
-  opaque
-
-  every digit in 0..radix {
-    parts[digit].sum_to_middle == section.sum_to(start + half_block, shift, digit)
-      and every k in 0..block_size {
-        has_bit(parts[digit].bits, k) == (section.digit_at(start + k, shift) <= digit)
-      }
-  }
-}
 
 // The weight of the entries before the position that have exactly this digit.
 spec fn digit_total(section: Section, position: Int, shift: Shift, digit: Int) -> Int {

@@ -2,47 +2,6 @@
 
 part of wavelet
 
-spec fn count_below(entries: [Entry], shift: Shift, digit: Int) -> Int {
-  claim 0 <= result <= entries.size
-  claim if digit <= 0 { result == 0 }
-  claim if digit >= radix { result == entries.size }
-
-  entries.count(entry => digit_of(entry.value, shift) < digit)
-}
-
-// Where the next level has the first entry with this digit, from the position on.
-spec fn place_in(section: Section, position: Int, shift: Shift, digit: Int) -> Int {
-  section.start
-    + count_below(section.entries, shift, digit)
-    + section.count_to(position, shift, digit)
-}
-
-spec fn are_places_at(places: [Int; radix], section: Section, position: Int, shift: Shift) -> Bool {
-  opaque
-
-  every digit in 0..radix { places[digit] == place_in(section, position, shift, digit) }
-}
-
-// Where an entry goes among its section's, in the next level.
-spec fn new_index(section: Section, at: Int, shift: Shift) -> Int {
-  opaque
-
-  require 0 <= at < section.entries.size
-
-  place_in(section, section.start + at, shift, digit_of(section.entries[at].value, shift))
-    - section.start
-}
-
-spec fn is_grouping_of(below: Section, section: Section, shift: Shift) -> Bool {
-  opaque
-
-  below.start == section.start
-    and below.entries.size == section.entries.size
-    and every at, entry in section.entries {
-      below.entries.get(new_index(section, at, shift)) == entry
-    }
-}
-
 spec fn between(section: Section, from: Int, to: Int) -> [Entry] {
   require section.start <= from <= to <= section.end()
 
