@@ -1,5 +1,8 @@
 // The harm that a wrong price or plan would do, ruled out in terms of the public calls. The public
 // claims don't mention freed_bytes, so they would catch a mistake in how it states the rule.
+//
+// allow(not-assumed): No program can import this module, so none needs to assume its claims. They
+// are still proved here.
 
 import ./forecaster { Chunk, Forecaster, Run }
 import ./runs

@@ -136,7 +136,7 @@ fn improve(
 }
 
 // Returns where the shortest run from `first` that frees enough ends, given that first..=last does.
-fn earliest_last(first: Int, last: Int, frees_enough: pure fn(Int, Int) -> Bool) -> Int {
+fn earliest_last(first: Size, last: Size, frees_enough: pure fn(Int, Int) -> Bool) -> Int {
   proved require first <= last, frees_enough(first, last)
 
   claim first <= result <= last and frees_enough(first, result)
