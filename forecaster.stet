@@ -201,8 +201,8 @@ pub simd fn Forecaster.freed_by_all(self, deleted: [Run]) -> Int fails Invalid {
     freed += @grid.corner(run.first, run.last)
   }
 
-  proof more_never_frees_less(@chunks, @backup_count, joined, deleted)
-  proof more_never_frees_less(@chunks, @backup_count, deleted, joined)
+  proof larger_sets_free_no_less(@chunks, @backup_count, joined, deleted)
+  proof larger_sets_free_no_less(@chunks, @backup_count, deleted, joined)
   freed
 }
 

@@ -9,21 +9,12 @@ import ./runs { Run }
 // frees_enough(first, last) for each backup.
 pub fn shortest_run(is_protected: [Bool], frees_enough: pure fn(Int, Int) -> Bool) -> Run? {
   spec backup_count = is_protected.size
-  spec more_never_frees_less = every later in 0..backup_count {
-    every to in 0..=later {
-      every from in 0..=to {
-        every earlier in 0..=from {
-          if frees_enough(from, to) { frees_enough(earlier, later) }
-        }
-      }
-    }
-  }
 
   claim if result is some(run) {
     may_delete(is_protected, run.first, run.last) and frees_enough(run.first, run.last)
   }
 
-  claim if more_never_frees_less {
+  claim if more_never_frees_less(frees_enough, backup_count) {
     every to in 0..backup_count {
       every from in 0..=to {
         if may_delete(is_protected, from, to) and frees_enough(from, to) {
@@ -36,7 +27,7 @@ pub fn shortest_run(is_protected: [Bool], frees_enough: pure fn(Int, Int) -> Boo
   var best: Run? = none, start: Size = 0
   while start < is_protected.size {
     // No run before this unprotected stretch can beat the best.
-    invariant if more_never_frees_less {
+    invariant if more_never_frees_less(frees_enough, backup_count) {
       every to in 0..backup_count {
         every from in 0..=to {
           if from < start and may_delete(is_protected, from, to) and frees_enough(from, to) {
@@ -67,16 +58,6 @@ fn improve(
 ) -> Run? {
   proved require if best_so_far is some(run) { 0 <= run.first <= run.last < start }
 
-  spec more_never_frees_less = every later in 0..end {
-    every to in 0..=later {
-      every from in 0..=to {
-        every earlier in 0..=from {
-          if frees_enough(from, to) { frees_enough(earlier, later) }
-        }
-      }
-    }
-  }
-
   claim result == best_so_far
     or (result is some(run)
       and start <= run.first <= run.last < end
@@ -85,7 +66,7 @@ fn improve(
     result is some(run) and is_no_worse(run, earlier.first, earlier.last)
   }
 
-  claim if more_never_frees_less {
+  claim if more_never_frees_less(frees_enough, end) {
     every to in start..end {
       every from in start..=to {
         if frees_enough(from, to) { result is some(run) and is_no_worse(run, from, to) }
@@ -105,7 +86,7 @@ fn improve(
     }
 
     // No run that starts before the window does can beat the best.
-    invariant if more_never_frees_less {
+    invariant if more_never_frees_less(frees_enough, end) {
       every to in start..end {
         every from in start..=to {
           if from < first and frees_enough(from, to) {
@@ -153,6 +134,19 @@ fn earliest_last(first: Size, last: Size, frees_enough: pure fn(Int, Int) -> Boo
   }
 
   enough
+}
+
+// Whether, in the backups before `end`, a run frees enough whenever one inside it does.
+spec fn more_never_frees_less(frees_enough: pure fn(Int, Int) -> Bool, end: Int) -> Bool {
+  every later in 0..end {
+    every to in 0..=later {
+      every from in 0..=to {
+        every earlier in 0..=from {
+          if frees_enough(from, to) { frees_enough(earlier, later) }
+        }
+      }
+    }
+  }
 }
 
 spec fn may_delete(is_protected: [Bool], first: Int, last: Int) -> Bool {

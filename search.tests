@@ -14,7 +14,7 @@ test "the search takes linear time when it improves at every backup" {
   expect found == Run { first: heavy, last: heavy }
 }
 
-// The search as it was before it looked ahead. It prices every window.
+// Slides the window one backup at a time, and prices it at each.
 fn plain_shortest_run(is_protected: [Bool], frees_enough: pure fn(Int, Int) -> Bool) -> Run? {
   var best: Run? = none, first = 0
   for last in 0..is_protected.size {

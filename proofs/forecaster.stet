@@ -52,7 +52,7 @@ proof fn apart_runs_add_up(chunks: [Chunk], backup_count: Int, joined: [Run], do
   }
 }
 
-proof fn more_never_frees_less(chunks: [Chunk], backup_count: Int, fewer: [Run], more: [Run]) {
+proof fn larger_sets_free_no_less(chunks: [Chunk], backup_count: Int, fewer: [Run], more: [Run]) {
   require are_valid(chunks, backup_count)
   require every backup in 0..backup_count {
     if runs.covers(fewer, backup) { runs.covers(more, backup) }
@@ -61,7 +61,7 @@ proof fn more_never_frees_less(chunks: [Chunk], backup_count: Int, fewer: [Run],
   claim freed_bytes(chunks, fewer) <= freed_bytes(chunks, more)
 
   if chunks.last() is some(chunk) {
-    more_never_frees_less(chunks[..chunks.size - 1], backup_count, fewer, more)
+    larger_sets_free_no_less(chunks[..chunks.size - 1], backup_count, fewer, more)
   }
 }
 
@@ -78,7 +78,7 @@ proof fn longer_runs_free_no_less(chunks: [Chunk], backup_count: Size) {
       }
     }
   } by {
-    more_never_frees_less(
+    larger_sets_free_no_less(
       chunks,
       backup_count,
       [Run { first, last }],
