@@ -119,7 +119,7 @@ match plan {
 ## How it works
 A chunk is the point (first, last) on a grid, and chunks with the same span share one point. A weighted wavelet tree totals any rectangle of that grid, and nothing is rounded. That code is in grid/.
 - Its root divides the points into bands by their last backup, and has a sampled sum and position for each band and first backup.
-- Each level below divides them 16 ways. It has 16 rows of bits, each with a sum that's sampled every 32 points. A lookup reads one sample, and at most 16 sizes beside it.
+- Each level below divides them 16 ways. It has 16 bitmaps, each with a sum that's sampled every 32 points. A lookup reads one sample, and at most 16 sizes beside it.
 - The fuller the grid, the more bands it gets. A busy account needs one level below the root, and a sparse history of a million backups needs four or five.
 
 With n backups, a price takes O(log n) time and a suggestion O(n log n) at worst, however many chunks there are. A forecaster's memory grows with the number of different spans, plus 16 bytes for each backup. Building takes about 64 for each backup, and a backup at which many chunks begin has a list of 256 bytes or more. A builder also makes a table of 2n² bytes to count in, once it has seen n²/256 chunks. With over 6,000 backups, it waits until its lists of spans take nearly that much, and then keeps both.

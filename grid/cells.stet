@@ -131,7 +131,7 @@ inline fn absorb_column(edit column: [Entry], x: Size, row_starts: [Size], edit 
     weight_at(column, y) + counters[row_starts[y] + x] <= max_total
   }
 
-  claim every at, entry in column { entry.value == (old column)[at].value }
+  claim every at, entry in column { entry.row == (old column)[at].row }
   claim every y, start in row_starts {
     every other in 0..=y {
       (old counters)[start + other] - counters[start + other]
@@ -142,7 +142,7 @@ inline fn absorb_column(edit column: [Entry], x: Size, row_starts: [Size], edit 
   for edit entry in column {
     // A page of the table takes no memory until it's written to, so an unused counter is left
     // alone.
-    edit counter = counters[row_starts[entry.value] + x]
+    edit counter = counters[row_starts[entry.row] + x]
     if counter != 0 { entry.weight += replace(edit counter, 0) }
   }
 }
@@ -153,7 +153,7 @@ fn in_memory(entry_count: i128) -> Size {
 
 simd fn count_used(counters: [u32]) -> Int { counters.count(weight => weight != 0) }
 
-// Some rows' entries, from the last column to the first, with each one's row as its value.
+// Some rows' entries, from the last column to the first.
 pub data Rows { entries: List<Entry> = [], columns: List<ColumnEnd> = [] }
 
 // The entries of a column and those after it are entries[..end], and have this weight.
@@ -323,7 +323,7 @@ inline fn copy_used(
     }
 
     weight = counters[start]
-    entries[used] = Entry { value: first_row + k, weight }
+    entries[used] = Entry { row: first_row + k, weight }
     used += Int(weight != 0)
     total += weight
   }
@@ -345,10 +345,10 @@ inline fn move_listed(
 
   claim was_appended(entries, old entries, count, result.0, result.1)
   claim is_split(old column, column, entries[count..result.0], end)
-  claim every left in column { left.value >= end }
+  claim every left in column { left.row >= end }
 
   var at = count, total = 0
-  while column.last() is some(cell) and cell.value < end {
+  while column.last() is some(cell) and cell.row < end {
     invariant was_appended(entries, old entries, count, at, total)
     invariant total + total_weight(column) == total_weight(old column)
     invariant is_split(old column, column, entries[count..at], end)
@@ -369,7 +369,7 @@ inline fn move_listed(
 spec fn is_split(column: [Entry], left: [Entry], moved: [Entry], end: Int) -> Bool {
   left.is_prefix_of(column)
     and (every entry in moved {
-      entry.value < end and any cell in column { cell.value == entry.value }
+      entry.row < end and any cell in column { cell.row == entry.row }
     })
     and every y: Int {
       weight_at(left, y) + weight_at(moved, y) == weight_at(column, y)
@@ -386,7 +386,7 @@ inline fn write_pieces(
   proved require max_weight > 0, count <= entries.size
 
   claim was_appended(entries, old entries, count, result, cell.weight)
-  claim every piece in entries[count..result] { piece.value == cell.value }
+  claim every piece in entries[count..result] { piece.row == cell.row }
 
   var at = count, left = cell.weight
   while left > 0 {
@@ -406,5 +406,5 @@ inline fn write_pieces(
 inline fn make_room(edit entries: List<Entry>, size: Size) {
   claim entries.size >= max(size, old entries.size) and entries[..old entries.size] == old entries
 
-  if entries.size < size { entries.grow_to(size + 256, Entry { value: 0, weight: 0 }) }
+  if entries.size < size { entries.grow_to(size + 256, Entry { row: 0, weight: 0 }) }
 }

@@ -83,7 +83,7 @@ pub spec fn Grid.is_finished(self) -> Bool { @rows_added == @side and @cells.is_
 pub fn Grid.new(take points: Tally) -> Grid {
   claim result.points == points.added and result.side == points.side and result.is_finished()
 
-  // The tally is freed before the wavelet's rows are made, since those are the two largest things.
+  // The tally is freed before the wavelet's bitmaps are made, since those two take the most room.
   var grid = Grid.unfinished(points)
   grid.cells.finish()
   grid

@@ -1,9 +1,9 @@
 // One level of the wavelet, which has a weight and a four-bit digit for each entry.
 //
-// There's a row of bits for each of the 16 digits, which marks the entries that have that digit or
-// a lower one. Each row's running sum is sampled in the middle of every block of 32 entries. A
-// lookup starts from that sample, and its row picks out the weights to add or take away, from half
-// a block.
+// There's a bitmap for each of the 16 digits, which marks the entries that have that digit or a
+// lower one. These are SPEC.md's "bit rows", but in this folder a row is always one of the grid's.
+// Each bitmap's running sum is sampled in the middle of every block of 32 entries. A lookup starts
+// from that sample, and its bitmap picks out the weights to add or take away, from half a block.
 
 must only panic explicitly
 
@@ -16,8 +16,8 @@ import ./sections {
 import ./weights { Entry, max_total, total_weight }
 import ./words { DigitOrPadding, WeightWords, sum_by_bits, sum_by_digit }
 
-// A block's part of one row. Its bits and its sample lie side by side, to cost one cache miss.
-type RowPart { sum_to_middle: Int, bits: u32 }
+// A block's part of one bitmap. Its bits and its sample lie side by side, to cost one cache miss.
+type BitmapPart { sum_to_middle: Int, bits: u32 }
 
 type Digits = [DigitOrPadding; block_size]
 
@@ -25,21 +25,21 @@ type Digits = [DigitOrPadding; block_size]
 type Totals = [Int; padding + 1]
 
 pub type Level {
-  // This says which of a value's digits the level has.
+  // This says which of a row's digits the level has.
   pub readonly shift: Shift,
-  rows: List<[RowPart; radix]> = [],
+  bitmaps: List<[BitmapPart; radix]> = [],
   weights: WeightWords,
 
-  // These are a sixth of the size of the rows, and stand in for them until the level is finished.
+  // These are a sixth of the bitmaps' size, and stand in for them until the level is finished.
   digits: List<Digits> = [],
 
   pub readonly layout: ProofOnly<List<Section>> = proof_only([]),
 }
   claim is_layout(@layout) and @weights.lows.size == 2 * @layout.size
-  claim @digits.size <= @layout.size and @rows.size <= @layout.size
+  claim @digits.size <= @layout.size and @bitmaps.size <= @layout.size
   claim has_weights(@weights, @layout) and has_digits(@digits, @layout, @shift)
-  claim every block, parts in @rows {
-    are_rows_of(parts, @layout[block], block * block_size, @shift)
+  claim every block, parts in @bitmaps {
+    are_bitmaps_of(parts, @layout[block], block * block_size, @shift)
   }
 
 spec fn has_weights(stored: WeightWords, layout: [Section]) -> Bool {
@@ -71,7 +71,12 @@ spec fn are_digits_of(
   every k in 0..digits.size { digits[k] == section.digit_at(start + k, shift) }
 }
 
-spec fn are_rows_of(parts: [RowPart; radix], section: Section, start: Int, shift: Shift) -> Bool {
+spec fn are_bitmaps_of(
+  parts: [BitmapPart; radix],
+  section: Section,
+  start: Int,
+  shift: Shift,
+) -> Bool {
   opaque
 
   every digit in 0..radix {
@@ -82,9 +87,9 @@ spec fn are_rows_of(parts: [RowPart; radix], section: Section, start: Int, shift
   }
 }
 
-pub spec fn Level.is_open(self) -> Bool { @digits.size == @layout.size and @rows.is_empty() }
+pub spec fn Level.is_open(self) -> Bool { @digits.size == @layout.size and @bitmaps.is_empty() }
 
-pub spec fn Level.is_finished(self) -> Bool { @rows.size == @layout.size }
+pub spec fn Level.is_finished(self) -> Bool { @bitmaps.size == @layout.size }
 
 pub fn Level.new(shift: Shift, block_capacity: Size) -> Level {
   claim result.shift == shift and result.layout.is_empty() and result.is_open()
@@ -123,7 +128,7 @@ pub simd fn Level.add_section(edit self, entries: [Entry]) {
     at += block_size
   }
 
-  var padded = [Entry { value: 0, weight: 0 }; block_size]
+  var padded = [Entry { row: 0, weight: 0 }; block_size]
   for k, entry in entries[at..] { padded[k] = entry }
 
   var last_digits = digits_of(padded, @shift)
@@ -137,10 +142,10 @@ pub simd fn Level.add_section(edit self, entries: [Entry]) {
 inline fn digits_of(block: [Entry], shift: Shift) -> Digits {
   require block.size == block_size
 
-  claim every k in 0..block_size { result[k] == digit_of(block[k].value, shift) }
+  claim every k in 0..block_size { result[k] == digit_of(block[k].row, shift) }
 
   var digits: Digits = [0; block_size]
-  for k in 0..block_size { digits[k] = u8(digit_of(block[k].value, shift)) }
+  for k in 0..block_size { digits[k] = u8(digit_of(block[k].row, shift)) }
   digits
 }
 
@@ -159,13 +164,13 @@ inline fn add_weights(edit stored: WeightWords, block: [Entry], layout: ProofOnl
   stored.add_half(block[half_block..])
 }
 
-// Makes the rows.
+// Makes the bitmaps.
 pub simd fn Level.finish(edit self) {
   proved require @is_open()
 
   claim @layout == old @layout and @shift == old @shift and @is_finished()
 
-  @rows.reserve_exact(@digits.size)
+  @bitmaps.reserve_exact(@digits.size)
 
   var totals: Totals = [0; padding + 1]
   for block, digits in @digits.take() {
@@ -178,9 +183,9 @@ pub simd fn Level.finish(edit self) {
     @weights.add_to_totals(2 * block, digits[..half_block], edit totals)
 
     proof totals_make_samples(totals, section, middle, @shift)
-    parts = row_parts(totals, digits)
-    proof parts_make_rows(parts, digits, section, start, @shift)
-    @rows.push(parts)
+    parts = bitmap_parts(totals, digits)
+    proof parts_make_bitmaps(parts, digits, section, start, @shift)
+    @bitmaps.push(parts)
 
     proof totals_advance(
       @weights.half(2 * block + 1),
@@ -201,8 +206,8 @@ spec fn marks(bits: u32, digits: Digits, digit: Int) -> Bool {
   every k in 0..block_size { has_bit(bits, k) == (digits[k] <= digit) }
 }
 
-// Makes a block's part of each row, from the totals at its middle.
-inline fn row_parts(totals: Totals, digits: Digits) -> [RowPart; radix] {
+// Makes a block's part of each bitmap, from the totals at its middle.
+inline fn bitmap_parts(totals: Totals, digits: Digits) -> [BitmapPart; radix] {
   proved require every digit in 0..radix { 0 <= totals[..digit + 1].sum() <= max_total }
 
   claim every digit in 0..radix {
@@ -210,13 +215,13 @@ inline fn row_parts(totals: Totals, digits: Digits) -> [RowPart; radix] {
       and marks(result[digit].bits, digits, digit)
   }
 
-  var parts = [RowPart { sum_to_middle: 0, bits: 0 }; radix], sum = 0
+  var parts = [BitmapPart { sum_to_middle: 0, bits: 0 }; radix], sum = 0
   for digit in 0..radix {
     invariant sum == totals[..digit].sum()
 
     sum += totals[digit]
     bits = masks.bitmask_x32(k => i8(digits[k]) < i8(digit + 1))
-    parts[digit] = RowPart { sum_to_middle: sum, bits }
+    parts[digit] = BitmapPart { sum_to_middle: sum, bits }
   }
 
   parts
@@ -228,7 +233,7 @@ pub inline fn Level.weight_before(self, position: Size, digit: Digit) -> Int {
 
   claim result == @layout[position / block_size].sum_to(position, @shift, digit)
 
-  part = @rows[position / block_size][digit]
+  part = @bitmaps[position / block_size][digit]
   chosen = (u64(part.bits) & toward_middle(position)) >> (position & half_block)
   proof sum_from_middle(self, position, digit, chosen)
   between = @weights.sum_chosen(position / half_block, chosen)
@@ -245,7 +250,7 @@ pub inline fn Level.count_from_middle(self, position: Size, digit: Digit) -> Int
     == section.count_to(position, @shift, digit)
       - section.count_to(middle_of(position / block_size), @shift, digit)
 
-  parts = @rows[position / block_size]
+  parts = @bitmaps[position / block_size]
   lower = if digit > 0 { parts[digit - 1].bits } else { 0 }
   between = u64(parts[digit].bits ^ lower) & toward_middle(position)
   proof ones_from_middle(self, position, digit, between)
@@ -262,4 +267,4 @@ inline fn toward_middle(position: Size) -> u64 {
 // Returns -1 in a block's first half, and 1 in its second, without a branch.
 inline fn side_of_middle(position: Size) -> Int { 2 * (position / half_block % 2) - 1 }
 
-pub fn Level.memory_bytes(self) -> Int { 12 * radix * @rows.size + @weights.memory_bytes() }
+pub fn Level.memory_bytes(self) -> Int { 12 * radix * @bitmaps.size + @weights.memory_bytes() }

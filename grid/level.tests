@@ -12,8 +12,8 @@ fn expect_sums_and_counts(entries: [Entry]) {
     for digit in 0..radix {
       var sums: List<Int> = [0], counts: List<Int> = [0]
       for at, entry in entries {
-        sums.push(sums[at] + if entry.value <= digit { entry.weight } else { 0 })
-        counts.push(counts[at] + Int(entry.value == digit))
+        sums.push(sums[at] + if entry.row <= digit { entry.weight } else { 0 })
+        counts.push(counts[at] + Int(entry.row == digit))
       }
 
       for at in 0..=entries.size {
@@ -26,7 +26,7 @@ fn expect_sums_and_counts(entries: [Entry]) {
 }
 
 test "it gives the sum and the count at each position" (drawn: List<(Digit, u32)>) {
-  expect_sums_and_counts(drawn.map(((value, weight)) => Entry { value, weight }))
+  expect_sums_and_counts(drawn.map(((row, weight)) => Entry { row, weight }))
 }
 
 test "every width, in lists that end at and around a block's middle and edge" {
@@ -34,21 +34,21 @@ test "every width, in lists that end at and around a block's middle and edge" {
   var rng = random.new(1)
   for bits in 0..=55 {
     expect_sums_and_counts(List.filled_by(size, _ => Entry {
-      value: rng.below(radix),
+      row: rng.below(radix),
       weight: rng.below(1 << bits),
     }))
   }
 }
 
-test "rows that are all ones or all zeros" {
+test "bitmaps that are all ones or all zeros" {
   expect_sums_and_counts(List.filled(each(127, 128, 129, 500), Entry {
-    value: each(0, 15),
+    row: each(0, 15),
     weight: 1,
   }))
 }
 
 test "the largest total is exact, wherever its one huge weight is" {
-  var entries = List.filled_by(130, at => Entry { value: at % radix, weight: 1 })
+  var entries = List.filled_by(130, at => Entry { row: at % radix, weight: 1 })
   entries[each(0..130)].weight = Int.max_value() - 129
   expect_sums_and_counts(entries)
 }

@@ -17,7 +17,7 @@ pub type PointLists {
 }
   claim @row_weights.size == @columns.size and every weight in @row_weights { weight == 0 }
   claim every x, column in @columns { has_rows_in(column.entries, x, @columns.size) }
-  claim every point in @unfiled { point.0 <= point.1.value < @columns.size }
+  claim every point in @unfiled { point.0 <= point.1.row < @columns.size }
   claim every x, column in @columns {
     every y in 0..@columns.size {
       weight_at(column.entries, y) + unfiled_weight(@unfiled, x, y) <= max_total
@@ -46,12 +46,12 @@ spec fn unfiled_weight(unfiled: [(Size, Entry)], x: Int, y: Int) -> Int {
 
   claim result >= 0
 
-  unfiled.sum(point => if point.0 == x and point.1.value == y { point.1.weight } else { 0 })
+  unfiled.sum(point => if point.0 == x and point.1.row == y { point.1.weight } else { 0 })
 }
 
 pub spec fn is_highest_first(entries: [Entry]) -> Bool {
   every later in 0..entries.size {
-    every earlier in 0..later { entries[earlier].value >= entries[later].value }
+    every earlier in 0..later { entries[earlier].row >= entries[later].row }
   }
 }
 
@@ -76,7 +76,7 @@ pub fn PointLists.add(edit self, x: Size, y: Size, weight: Weight) {
   }
 
   @columns.prefetch(x)
-  @unfiled.push((x, Entry { value: y, weight }))
+  @unfiled.push((x, Entry { row: y, weight }))
   if @unfiled.size >= batch_size { @file_batch() }
 }
 
@@ -139,7 +139,7 @@ spec fn can_merge(entries: [Entry], row_weights: [Weight]) -> Bool {
 // Each row has the weight that it had, and no new row has an entry.
 spec fn is_merge_of(merged: [Entry], entries: [Entry], side: Int) -> Bool {
   (every y in 0..side { weight_at(merged, y) == weight_at(entries, y) }) and every cell in merged {
-    any entry in entries { entry.value == cell.value }
+    any entry in entries { entry.row == cell.row }
   }
 }
 
@@ -150,7 +150,7 @@ inline fn Column.add(edit self, entry: Entry, edit row_weights: [Weight]) -> Int
   claim is_merge_of(@entries, old @entries + [entry], row_weights.size)
   claim every y in 0..row_weights.size {
     weight_at(@entries, y)
-      == weight_at(old @entries, y) + if y == entry.value { entry.weight } else { 0 }
+      == weight_at(old @entries, y) + if y == entry.row { entry.weight } else { 0 }
   }
 
   claim every weight in row_weights { weight == 0 }
@@ -167,7 +167,7 @@ inline fn Column.into_cells(take self, edit row_weights: [Weight]) -> List<Entry
 
   if not @entries.is_empty() {
     _ = @merge(edit row_weights)
-    @entries.sort_by_int(entry => -entry.value)
+    @entries.sort_by_int(entry => -entry.row)
   }
 
   @entries
@@ -184,7 +184,7 @@ fn Column.merge(edit self, edit row_weights: [Weight]) -> Size {
   for done, entry in @entries {
     invariant every y, weight in row_weights { weight == weight_at(given[..done], y) }
 
-    row_weights[entry.value] += entry.weight
+    row_weights[entry.row] += entry.weight
   }
 
   // A row's first entry takes all of its weight, and so its later ones are dropped.
@@ -192,7 +192,7 @@ fn Column.merge(edit self, edit row_weights: [Weight]) -> Size {
   for position in 0..@entries.size {
     invariant every at in position..given.size { @entries[at] == given[at] }
     invariant every at in 0..kept {
-      any entry in given { entry.value == @entries[at].value }
+      any entry in given { entry.row == @entries[at].row }
     }
 
     invariant every y, left in row_weights {
@@ -201,9 +201,9 @@ fn Column.merge(edit self, edit row_weights: [Weight]) -> Size {
 
     invariant every y, left in row_weights { left <= weight_at(given[position..], y) }
 
-    row = @entries[position].value
+    row = @entries[position].row
     weight = replace(edit row_weights[row], 0)
-    @entries[kept] = Entry { value: row, weight }
+    @entries[kept] = Entry { row, weight }
     kept += Int(weight != 0)
   }
 
@@ -222,7 +222,7 @@ proof fn point_is_filed(unfiled: [(Size, Entry)], done: Int, side: Int) {
     every y in 0..side {
       unfiled_weight(unfiled[done..], x, y)
         == unfiled_weight(unfiled[done + 1..], x, y)
-          + if x == column and y == entry.value { entry.weight } else { 0 }
+          + if x == column and y == entry.row { entry.weight } else { 0 }
     }
   }
 }

@@ -17,20 +17,20 @@ pub const half_block = block_size / 2
 // real entry needs a block too. Padding has no weight, and this in place of a digit.
 pub const padding = radix
 
-pub inline fn digit_of(value: Size, shift: Shift) -> Digit { Int((u64(value) >> shift) % radix) }
+pub inline fn digit_of(row: Size, shift: Shift) -> Digit { Int((u64(row) >> shift) % radix) }
 
 // The weight of the entries that have this digit or a lower one.
 pub spec fn weight_of_digits(entries: [Entry], shift: Shift, digit: Int) -> Int {
   claim 0 <= result <= total_weight(entries)
   claim if digit < 0 { result == 0 }
 
-  entries.sum(entry => if digit_of(entry.value, shift) <= digit { entry.weight } else { 0 })
+  entries.sum(entry => if digit_of(entry.row, shift) <= digit { entry.weight } else { 0 })
 }
 
 pub spec fn count_of_digit(entries: [Entry], shift: Shift, digit: Int) -> Int {
   claim 0 <= result <= entries.size
 
-  entries.count(entry => digit_of(entry.value, shift) == digit)
+  entries.count(entry => digit_of(entry.row, shift) == digit)
 }
 
 // Some entries, and the position of the first.
@@ -46,7 +46,7 @@ pub spec fn Section.digit_at(self, position: Int, shift: Shift) -> Int {
   claim 0 <= result <= padding
 
   if @start <= position < @end() {
-    digit_of(@entries[position - @start].value, shift)
+    digit_of(@entries[position - @start].row, shift)
   } else {
     padding
   }

@@ -11,8 +11,8 @@ fn weights_of(take tally: Tally, step: Size) -> Map<(Int, Int), Int> {
     for x, column in rows.columns {
       expect column.weight == rows.entries[..column.end].sum(entry => entry.weight)
       for entry in rows.entries[(rows.columns.get(x + 1)?.end else 0)..column.end] {
-        expect start <= entry.value < end
-        weights.get_or_insert((x, entry.value), 0) += entry.weight
+        expect start <= entry.row < end
+        weights.get_or_insert((x, entry.row), 0) += entry.weight
       }
     }
   }

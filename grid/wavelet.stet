@@ -1,7 +1,7 @@
 // Weighted wavelet matrices, which are stored end to end as sections. Each is built from a list of
-// entries, and totals the weights of those that are before a position and have at most some value.
+// entries, and totals the weights of those before a position whose row is at most some limit.
 //
-// There's a level for each four-bit digit of a value, highest digit first. The next level has the
+// There's a level for each four-bit digit of a row, highest digit first. The next level has the
 // same entries, grouped by the digit that they had in this one, with each group kept in order. So a
 // range of one level becomes 16 ranges of the next, and a query follows the one that matches its
 // limit's digit.
@@ -48,7 +48,7 @@ spec fn count_below(entries: [Entry], shift: Shift, digit: Int) -> Int {
   claim if digit <= 0 { result == 0 }
   claim if digit >= radix { result == entries.size }
 
-  entries.count(entry => digit_of(entry.value, shift) < digit)
+  entries.count(entry => digit_of(entry.row, shift) < digit)
 }
 
 // Whether `below` has the section's entries in the next level's order.
@@ -68,7 +68,7 @@ spec fn new_index(section: Section, at: Int, shift: Shift) -> Int {
 
   require 0 <= at < section.entries.size
 
-  place_in(section, section.start + at, shift, digit_of(section.entries[at].value, shift))
+  place_in(section, section.start + at, shift, digit_of(section.entries[at].row, shift))
     - section.start
 }
 
@@ -100,7 +100,7 @@ pub spec fn Wavelet.is_finished(self) -> Bool {
   @lowest.is_finished() and every upper in @upper { upper.level.is_finished() }
 }
 
-// Only the lowest `digit_count` digits of a value or a limit are looked at. Room is reserved for
+// Only the lowest `digit_count` digits of a row or a limit are looked at. Room is reserved for
 // the given numbers of entries and sections.
 pub fn Wavelet.new(digit_count: Size, entry_count: Size, section_count: Size) -> Wavelet {
   require digit_count <= max_digit_count, section_count <= Size.max_items()
@@ -178,7 +178,7 @@ fn UpperLevel.add_section(edit self, entries: [Entry], edit grouped: List<Entry>
 
   start = @level.end()
   @level.add_section(entries)
-  grouped.grow_to(entries.size, Entry { value: 0, weight: 0 })
+  grouped.grow_to(entries.size, Entry { row: 0, weight: 0 })
   group_by_digit(entries, start, @level.shift, edit grouped, edit @places)
   proof grouping_keeps_weight(
     Section { start, entries: grouped },
@@ -221,7 +221,7 @@ fn group_by_digit(
     if at % block_size == half_block { places.push(next) }
 
     proof entry_is_placed(section, at, shift)
-    own = digit_of(entry.value, shift)
+    own = digit_of(entry.row, shift)
     grouped[next[own] - start] = entry
     next[own] += 1
   }
@@ -235,7 +235,7 @@ inline fn group_starts(entries: [Entry], start: Size, shift: Shift) -> [Int; rad
   claim every digit in 0..radix { result[digit] == start + count_below(entries, shift, digit) }
 
   var starts = [0; radix], place: Int = start
-  for entry in entries { starts[digit_of(entry.value, shift)] += 1 }
+  for entry in entries { starts[digit_of(entry.row, shift)] += 1 }
 
   for digit in 0..radix {
     invariant place == start + count_below(entries, shift, digit)
@@ -254,7 +254,7 @@ inline fn group_starts(entries: [Entry], start: Size, shift: Shift) -> [Int; rad
   starts
 }
 
-// Totals the entries at the positions start..end whose value is at most the limit. `start` is the
+// Totals the entries at the positions start..end whose row is at most the limit. `start` is the
 // first position of a section.
 pub inline fn Wavelet.weight_up_to(self, start: Size, end: Size, limit: Size) -> Int {
   proved require @can_answer(start, end, limit)
@@ -278,9 +278,9 @@ pub spec fn Wavelet.can_answer(self, start: Size, end: Size, limit: Size) -> Boo
     and agree_above(section.before(end), limit, @digit_count() * digit_bits)
 }
 
-// Whether the values differ from the limit only in this many of their lowest bits.
+// Whether the rows differ from the limit only in this many of their lowest bits.
 pub spec fn agree_above(entries: [Entry], limit: Size, bits: Int) -> Bool {
-  0 <= bits < 64 and every entry in entries { entry.value >> bits == limit >> bits }
+  0 <= bits < 64 and every entry in entries { entry.row >> bits == limit >> bits }
 }
 
 simd fn Wavelet.descend(self, start: Size, end: Size, limit: Size) -> Int {
@@ -306,7 +306,7 @@ simd fn Wavelet.descend(self, start: Size, end: Size, limit: Size) -> Int {
     proof sections.section_of_position(upper.level.layout, section, to)
     proof upper_step(below, section, upper.level.shift, from, to, limit)
 
-    // These values match the limit's higher digits, and have a lower one here.
+    // These entries' rows match the limit's higher digits, and have a lower one here.
     digit = digit_of(limit, upper.level.shift)
     if digit > 0 { total += weight_between(upper.level, from, to, digit - 1) }
 

@@ -1,7 +1,7 @@
 import random
 
 fn plain_weight_below(entries: [Entry], limit: Int) -> Int {
-  entries.sum(entry => if entry.value < limit { entry.weight } else { 0 })
+  entries.sum(entry => if entry.row < limit { entry.weight } else { 0 })
 }
 
 type Built { wavelet: Wavelet, start: Size }
@@ -28,8 +28,7 @@ fn Built.weight_below(self, start: Size, end: Size, limit: Size) -> Int {
 test "every range and limit of a short list" (seed: u64) {
   var rng = random.new(seed)
   max_limit = 1 + rng.below(9)
-  entries =
-    List.filled_by(rng.below(12), i => Entry { value: rng.below(max_limit), weight: 1 << i })
+  entries = List.filled_by(rng.below(12), i => Entry { row: rng.below(max_limit), weight: 1 << i })
   wavelet = Built.new(entries, max_limit)
   for end in 0..=entries.size {
     for start in 0..=end {
@@ -41,11 +40,11 @@ test "every range and limit of a short list" (seed: u64) {
   }
 }
 
-test "a list of many blocks, with values up to and around a power of two" {
+test "a list of many blocks, with rows up to and around a power of two" {
   max_limit = each(1, 2, 255, 256, 257, 1 << 40)
   var rng = random.new(1)
   entries = List.filled_by(1024, _ => {
-    Entry { value: rng.below(max_limit), weight: rng.below(1 << rng.below(50)) }
+    Entry { row: rng.below(max_limit), weight: rng.below(1 << rng.below(50)) }
   })
 
   wavelet = Built.new(entries, max_limit)

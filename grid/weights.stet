@@ -7,8 +7,8 @@ pub const max_total = Int.max_value()
 // A weight in column x and row y. Only proofs keep these.
 pub spec data Point { x: Int, y: Int, weight: Weight }
 
-// A weight whose column is known from where it's kept. Its value is its row.
-pub data Entry { value: Size, weight: Weight }
+// A weight whose column is known from where it's kept.
+pub data Entry { row: Size, weight: Weight }
 
 pub spec fn total_weight(entries: [Entry]) -> Int {
   claim result >= 0
@@ -16,16 +16,16 @@ pub spec fn total_weight(entries: [Entry]) -> Int {
   entries.sum(entry => entry.weight)
 }
 
-pub spec fn weight_at(entries: [Entry], value: Int) -> Int {
+pub spec fn weight_at(entries: [Entry], row: Int) -> Int {
   claim 0 <= result <= total_weight(entries)
 
-  entries.sum(entry => if entry.value == value { entry.weight } else { 0 })
+  entries.sum(entry => if entry.row == row { entry.weight } else { 0 })
 }
 
 pub spec fn weight_up_to(entries: [Entry], limit: Int) -> Int {
   claim 0 <= result <= total_weight(entries)
 
-  entries.sum(entry => if entry.value <= limit { entry.weight } else { 0 })
+  entries.sum(entry => if entry.row <= limit { entry.weight } else { 0 })
 }
 
 pub spec fn grid_weight(points: [Point]) -> Int {
@@ -76,5 +76,5 @@ pub spec fn are_in_grid(points: [Point], side: Int) -> Bool {
 }
 
 pub spec fn has_rows_in(entries: [Entry], start: Int, end: Int) -> Bool {
-  every entry in entries { start <= entry.value < end }
+  every entry in entries { start <= entry.row < end }
 }

@@ -6,7 +6,7 @@ import ./model
 // The sizes of the tables' items in an optimized build.
 const band = 16
 const sample = 16
-const block = 16 * 12 + 32 * 4  // 16 parts of rows, and the low words of 32 weights
+const block = 16 * 12 + 32 * 4  // 16 parts of bitmaps, and the low words of 32 weights
 const high_words = 16 * 4
 const places = 16 * 8
 
@@ -32,7 +32,7 @@ test "memory_bytes counts each table, as worked out by hand" {
 }
 
 // This would notice a new table that isn't counted. The estimate is the larger, since it takes a
-// row's part to be 16 bytes, rounds up each list and includes the records that hold the lists.
+// bitmap's part to be 16 bytes, rounds up each list and includes the records that hold the lists.
 test "memory_bytes is near the runtime's own estimate" {
   (backup_count, chunk_count) = each((100, 5000), (600, 5000), (4000, 5000), (20_000, 5000))
   var rng = random.new(backup_count)

@@ -85,8 +85,8 @@ proof fn totals_make_samples(totals: Totals, section: Section, position: Int, sh
   }
 }
 
-proof fn parts_make_rows(
-  parts: [RowPart; radix],
+proof fn parts_make_bitmaps(
+  parts: [BitmapPart; radix],
   digits: Digits,
   section: Section,
   start: Int,
@@ -98,10 +98,10 @@ proof fn parts_make_rows(
       and marks(parts[digit].bits, digits, digit)
   }
 
-  claim are_rows_of(parts, section, start, shift)
+  claim are_bitmaps_of(parts, section, start, shift)
 }
 
-// If the chosen bits are a row's from `from` to `to`, they pick out the growth of its sum.
+// If the chosen bits are a bitmap's from `from` to `to`, they pick out the growth of its sum.
 proof fn chosen_add_up(
   half: [Int],
   chosen: u64,
@@ -134,12 +134,12 @@ proof fn chosen_add_up(
 proof fn sum_from_middle(level: Level, position: Size, digit: Digit, chosen: u64) {
   spec block = position / block_size
   spec half = position / half_block
-  spec part = level.rows[block][digit]
+  spec part = level.bitmaps[block][digit]
   spec section = level.layout[block]
   spec between = sum_by_bits(level.weights.half(half), chosen, half_block)
   spec sum = section.sum_to(position, level.shift, digit)
 
-  require block < level.rows.size
+  require block < level.bitmaps.size
   require chosen == (u64(part.bits) & toward_middle(position)) >> (position & half_block)
 
   claim 0 <= sum <= max_total and between <= max_total
@@ -211,13 +211,13 @@ proof fn ones_add_up(
 
 proof fn ones_from_middle(level: Level, position: Size, digit: Digit, between: u64) {
   spec block = position / block_size
-  spec parts = level.rows[block]
+  spec parts = level.bitmaps[block]
   spec lower = if digit > 0 { parts[digit - 1].bits } else { u32(0) }
   spec section = level.layout[block]
   spec count = section.count_to(position, level.shift, digit)
     - section.count_to(middle_of(block), level.shift, digit)
 
-  require block < level.rows.size
+  require block < level.bitmaps.size
   require between == u64(parts[digit].bits ^ lower) & toward_middle(position)
 
   claim between.count_ones() == if position % block_size < half_block { -count } else { count }

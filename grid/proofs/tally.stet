@@ -29,7 +29,7 @@ proof fn slot_is_replaced(
 
 // Row by row, entries that have no more than the points' weight add up to no more than a corner.
 proof fn rows_add_up(entries: [Entry], points: [Point], x: Int, start: Int, last: Int) {
-  require start - 1 <= last, every entry in entries { entry.value >= start }
+  require start - 1 <= last, every entry in entries { entry.row >= start }
   require every y in start..last + 1 { weight_at(entries, y) <= row_weight(points, x, y) }
   decreases last - start + 1
 
@@ -99,8 +99,8 @@ proof fn cell_is_moved(
   pieces: [Entry],
   end: Int,
 ) {
-  require is_split(column, left + [cell], moved, end), cell.value < end
-  require total_weight(pieces) == cell.weight, every piece in pieces { piece.value == cell.value }
+  require is_split(column, left + [cell], moved, end), cell.row < end
+  require total_weight(pieces) == cell.weight, every piece in pieces { piece.row == cell.row }
 
   claim is_split(column, left, moved + pieces, end)
   claim total_weight(moved + pieces) == total_weight(moved) + cell.weight
@@ -124,7 +124,7 @@ proof fn column_is_taken(
 ) {
   require are_in_grid(points, side), x < end, start < end <= side
   require is_rest_of_column(column, row_starts, counters, points, x, max(x, start), side)
-  require is_split(column, left, listed, end), every cell in left { cell.value >= end }
+  require is_split(column, left, listed, end), every cell in left { cell.row >= end }
   require every y in start..end {
     weight_at(counted, y) == counter_at(row_starts, counters, x, y)
   }

@@ -44,7 +44,7 @@ proof fn new_indexes_differ(section: Section, earlier: Int, at: Int, shift: Shif
 
   (from, to) = (section.start + earlier, section.start + at)
   (digit, other) =
-    (digit_of(section.entries[earlier].value, shift), digit_of(section.entries[at].value, shift))
+    (digit_of(section.entries[earlier].row, shift), digit_of(section.entries[at].row, shift))
   places_are_in_order(section, from, from + 1, shift, digit)
   places_are_in_order(section, from + 1, to, shift, digit)
   places_are_in_order(section, to, to + 1, shift, other)
@@ -54,7 +54,7 @@ proof fn new_indexes_differ(section: Section, earlier: Int, at: Int, shift: Shif
 // An entry takes the next place in its digit's group, which no earlier entry has taken.
 proof fn entry_is_placed(section: Section, at: Int, shift: Shift) {
   spec position = section.start + at
-  spec own = digit_of(section.entries[at].value, shift)
+  spec own = digit_of(section.entries[at].row, shift)
 
   require 0 <= at < section.entries.size
 
@@ -102,7 +102,7 @@ proof fn range_is_grouped(
 }
 
 spec fn with_digit(entries: [Entry], shift: Shift, digit: Int) -> [Entry] {
-  entries.filter(entry => digit_of(entry.value, shift) == digit)
+  entries.filter(entry => digit_of(entry.row, shift) == digit)
 }
 
 proof fn digit_adds_weight(entries: [Entry], shift: Shift, digit: Int) {
@@ -137,14 +137,12 @@ proof fn grouping_keeps_weight(below: Section, section: Section, shift: Shift) {
 }
 
 // Between two numbers whose higher digits agree, this digit decides, or else it agrees too.
-proof fn digit_decides(value: Size, limit: Size, shift: Shift) {
-  require shift + digit_bits < 64, value >> (shift + digit_bits) == limit >> (shift + digit_bits)
+proof fn digit_decides(row: Size, limit: Size, shift: Shift) {
+  require shift + digit_bits < 64, row >> (shift + digit_bits) == limit >> (shift + digit_bits)
 
-  claim if digit_of(value, shift) < digit_of(limit, shift) { value < limit } by bits
-  claim if digit_of(value, shift) > digit_of(limit, shift) { value > limit } by bits
-  claim if digit_of(value, shift) == digit_of(limit, shift) {
-    value >> shift == limit >> shift
-  } by bits
+  claim if digit_of(row, shift) < digit_of(limit, shift) { row < limit } by bits
+  claim if digit_of(row, shift) > digit_of(limit, shift) { row > limit } by bits
+  claim if digit_of(row, shift) == digit_of(limit, shift) { row >> shift == limit >> shift } by bits
 }
 
 proof fn digit_splits_query(entries: [Entry], limit: Size, shift: Shift) {
@@ -159,7 +157,7 @@ proof fn digit_splits_query(entries: [Entry], limit: Size, shift: Shift) {
 
   if entries.last() is some(entry) {
     digit_splits_query(entries[..entries.size - 1], limit, shift)
-    digit_decides(entry.value, limit, shift)
+    digit_decides(entry.row, limit, shift)
   }
 }
 
