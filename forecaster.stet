@@ -54,14 +54,14 @@ pub type Invalid =
 // Takes chunks one at a time, in any order, so that they needn't all fit in memory.
 pub type Builder {
   total_bytes: Int,
-  points: Tally,
+  tally: Tally,
 
   // The chunks that were accepted. Only proofs keep them.
   pub readonly chunks: ProofOnly<List<Chunk>> = proof_only([]),
 }
-  claim @total_bytes == total_size(@chunks) and are_points_of(@points.added, @chunks)
+  claim @total_bytes == total_size(@chunks) and are_points_of(@tally.added, @chunks)
 
-pub spec fn Builder.backup_count(self) -> Int { @points.side }
+pub spec fn Builder.backup_count(self) -> Int { @tally.side }
 
 // Whether a builder has to accept the chunk.
 pub spec fn Builder.has_room_for(self, chunk: Chunk) -> Bool {
@@ -71,7 +71,7 @@ pub spec fn Builder.has_room_for(self, chunk: Chunk) -> Bool {
 pub fn Builder.new(backup_count: Size) -> Builder {
   claim result.backup_count() == backup_count and result.chunks.is_empty()
 
-  Builder { total_bytes: 0, points: Tally.new(backup_count) }
+  Builder { total_bytes: 0, tally: Tally.new(backup_count) }
 }
 
 // Add each stored chunk once, however many backups hold it. A chunk that's refused changes nothing.
@@ -87,22 +87,22 @@ pub inline fn Builder.add(edit self, chunk: Chunk) fails Invalid {
   claim terminates
 
   // Only a valid span has a counter, so the usual chunk needs no other check.
-  increment = @points.increment_for(chunk.first, chunk.last, chunk.size) catch _ {
+  increment = @tally.increment_for(chunk.first, chunk.last, chunk.size) catch _ {
     return @check_and_add(chunk)
   }
 
   @total_bytes = total_with(@total_bytes, chunk.size)
-  @points.count(increment)
+  @tally.count(increment)
   @chunks = proof_only(@chunks + [chunk])
 }
 
 // This is simd only to keep it from being inlined.
 simd fn Builder.check_and_add(edit self, chunk: Chunk) fails Invalid {
-  check_run(Run { first: chunk.first, last: chunk.last }, @points.side)
+  check_run(Run { first: chunk.first, last: chunk.last }, @tally.side)
   if chunk.size < 0 { fail :negative_size(chunk.size) }
 
   @total_bytes = total_with(@total_bytes, chunk.size)
-  @points.add(chunk.first, chunk.last, chunk.size)
+  @tally.add(chunk.first, chunk.last, chunk.size)
   @chunks = proof_only(@chunks + [chunk])
 }
 
@@ -116,9 +116,9 @@ pub fn Builder.build(take self) -> Forecaster {
   claim terminates
 
   Forecaster {
-    backup_count: @points.side,
+    backup_count: @tally.side,
     total_bytes: @total_bytes,
-    grid: Grid.new(@points),
+    grid: Grid.new(@tally),
     chunks: @chunks,
   }
 }

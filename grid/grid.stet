@@ -30,15 +30,15 @@ pub type Grid {
   band_bits: Shift,
   bands: List<Band> = [],
   samples: List<Sample> = [],
-  cells: Wavelet,
+  wavelet: Wavelet,
   pub readonly points: ProofOnly<List<Point>>,
   pub readonly side: ProofOnly<Size>,
   rows_added: ProofOnly<Size> = proof_only(0),
 }
-  claim are_in_grid(@points, @side) and @band_bits == @cells.digit_count() * digit_bits
+  claim are_in_grid(@points, @side) and @band_bits == @wavelet.digit_count() * digit_bits
   claim every y in 0..@rows_added {
     @bands.get(y >> @band_bits) is some(band)
-      and answers_row(band, @samples, @cells.layout(), @band_bits, @points, y)
+      and answers_row(band, @samples, @wavelet.layout(), @band_bits, @points, y)
   }
 
 // The band has a sample for every corner in row y.
@@ -78,30 +78,30 @@ spec fn answers_corner(
       == corner_weight(points, x, y)
 }
 
-pub spec fn Grid.is_finished(self) -> Bool { @rows_added == @side and @cells.is_finished() }
+pub spec fn Grid.is_finished(self) -> Bool { @rows_added == @side and @wavelet.is_finished() }
 
-pub fn Grid.new(take points: Tally) -> Grid {
-  claim result.points == points.added and result.side == points.side and result.is_finished()
+pub fn Grid.new(take tally: Tally) -> Grid {
+  claim result.points == tally.added and result.side == tally.side and result.is_finished()
 
   // The tally is freed before the wavelet's bitmaps are made, since those two take the most room.
-  var grid = Grid.unfinished(points)
-  grid.cells.finish()
+  var grid = Grid.unfinished(tally)
+  grid.wavelet.finish()
   grid
 }
 
-fn Grid.unfinished(take points: Tally) -> Grid {
-  claim result.points == points.added and result.side == points.side
-  claim result.rows_added == result.side and result.cells.is_open()
+fn Grid.unfinished(take tally: Tally) -> Grid {
+  claim result.points == tally.added and result.side == tally.side
+  claim result.rows_added == result.side and result.wavelet.is_open()
 
-  spec added = points.added
-  side = points.side
-  var cells = points.finish()
+  spec added = tally.added
+  side = tally.side
+  var cells = tally.finish()
   band_bits = band_bits_for(side, cells.entry_count)
   band_height = 1 << band_bits
 
   var grid = Grid {
     band_bits,
-    cells: Wavelet.new(band_bits / digit_bits, cells.entry_count, side.ceil_div(band_height)),
+    wavelet: Wavelet.new(band_bits / digit_bits, cells.entry_count, side.ceil_div(band_height)),
     points: proof_only(added),
     side: proof_only(side),
   }
@@ -157,7 +157,7 @@ fn sample_count(side: Size, band_bits: Shift) -> i128 {
 fn Grid.add_band(edit self, edit rows: Rows, edit earlier_weights: [Int]) {
   spec first_row = old @rows_added
   spec end = old rows.columns.size
-  proved require @cells.is_open(), first_row < end <= earlier_weights.size
+  proved require @wavelet.is_open(), first_row < end <= earlier_weights.size
   proved require rows.columns[0].end == rows.entries.size
   proved require every y in first_row..end { y >> @band_bits == @bands.size }
   proved require every x, column in rows.columns {
@@ -169,12 +169,12 @@ fn Grid.add_band(edit self, edit rows: Rows, edit earlier_weights: [Int]) {
   }
 
   claim @points == old @points and @side == old @side and @band_bits == old @band_bits
-  claim @rows_added == end and @bands.size == old @bands.size + 1 and @cells.is_open()
+  claim @rows_added == end and @bands.size == old @bands.size + 1 and @wavelet.is_open()
   claim rows.columns.size == end
   claim every x, weight in earlier_weights { weight == corner_weight(@points, x, end - 1) }
 
-  spec (entries, earlier_layout) = (rows.entries, @cells.layout())
-  start = @cells.add_section(edit rows.entries)
+  spec (entries, earlier_layout) = (rows.entries, @wavelet.layout())
+  start = @wavelet.add_section(edit rows.entries)
   band = Band { first_sample: @samples.size, start }
   @bands.push(band)
 
@@ -185,7 +185,7 @@ fn Grid.add_band(edit self, edit rows: Rows, edit earlier_weights: [Int]) {
         answers_corner(
           @samples[band.first_sample + done],
           start,
-          @cells.layout(),
+          @wavelet.layout(),
           @band_bits,
           @points,
           done,
@@ -220,12 +220,12 @@ fn Grid.add_band(edit self, edit rows: Rows, edit earlier_weights: [Int]) {
 
   // The new band answers for its own rows.
   prove every y in first_row..end {
-    answers_row(band, @samples, @cells.layout(), @band_bits, @points, y)
+    answers_row(band, @samples, @wavelet.layout(), @band_bits, @points, y)
   }
 
   // The tables only grew, so the earlier bands still answer for theirs.
   prove every y in 0..first_row {
-    answers_row((old @bands)[y >> @band_bits], @samples, @cells.layout(), @band_bits, @points, y)
+    answers_row((old @bands)[y >> @band_bits], @samples, @wavelet.layout(), @band_bits, @points, y)
   } by {
     row_is_still_answered(
       (old @bands)[y >> @band_bits],
@@ -267,10 +267,16 @@ pub inline fn Grid.corner(self, x: Size, y: Size) -> Int {
   claim result == corner_weight(@points, x, y)
 
   band = @bands[y >> @band_bits]
-  proof unfold answers_row(band, @samples, @cells.layout(), @band_bits, @points, y)
+  proof unfold answers_row(band, @samples, @wavelet.layout(), @band_bits, @points, y)
   sample = @samples[band.first_sample + x]
-  proof unfold answers_corner(sample, band.start, @cells.layout(), @band_bits, @points, x, y)
-  sample.earlier_weight + @cells.weight_up_to(band.start, sample.end, y)
+  proof unfold answers_corner(sample, band.start, @wavelet.layout(), @band_bits, @points, x, y)
+  sample.earlier_weight + @wavelet.weight_up_to(band.start, sample.end, y)
 }
 
-pub fn Grid.memory_bytes(self) -> Int { 16 * (@bands.size + @samples.size) + @cells.memory_bytes() }
+// These are the sizes of a Band and a Sample in an optimized build.
+const band_bytes = 16
+const sample_bytes = 16
+
+pub fn Grid.memory_bytes(self) -> Int {
+  band_bytes * @bands.size + sample_bytes * @samples.size + @wavelet.memory_bytes()
+}

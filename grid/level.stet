@@ -267,4 +267,9 @@ inline fn toward_middle(position: Size) -> u64 {
 // Returns -1 in a block's first half, and 1 in its second, without a branch.
 inline fn side_of_middle(position: Size) -> Int { 2 * (position / half_block % 2) - 1 }
 
-pub fn Level.memory_bytes(self) -> Int { 12 * radix * @bitmaps.size + @weights.memory_bytes() }
+// The size of a BitmapPart in an optimized build, which doesn't pad it.
+const part_bytes = 12
+
+pub fn Level.memory_bytes(self) -> Int {
+  part_bytes * radix * @bitmaps.size + @weights.memory_bytes()
+}

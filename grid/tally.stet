@@ -118,8 +118,9 @@ pub spec fn Tally.can_count(self, increment: Increment) -> Bool {
     and increment.weight == weight
 }
 
-// No counter can take the weight. The compiler takes a failure to be rare, and keeps its path out
-// of the caller's loop, so adding is about a fifth faster with this than with an optional.
+// The table has no counter for the cell, or none that's wide enough for the weight. The compiler
+// takes a failure to be rare, and keeps its path out of the caller's loop, so adding is about a
+// fifth faster with this than with an optional.
 pub type NoCounter {}
 
 // With count, this is the usual case of add, for a caller that has checks of its own to make.
@@ -201,8 +202,11 @@ inline fn raise(
   }
 }
 
-inline fn raised(counter: u32, weight: u32) -> u32 fails NoCounter {
-  counter.checked_add(weight) else fail NoCounter {}
+// Like NoCounter, this is a failure for the sake of speed.
+type CounterFull {}
+
+inline fn raised(counter: u32, weight: u32) -> u32 fails CounterFull {
+  counter.checked_add(weight) else fail CounterFull {}
 }
 
 // This is simd only to keep it from being inlined.

@@ -335,6 +335,9 @@ inline fn UpperLevel.place_of(self, position: Size, digit: Digit) -> Size {
   @places[position / block_size][digit] + @level.count_from_middle(position, digit)
 }
 
+// A place is an Int.
+const place_bytes = 8
+
 pub fn Wavelet.memory_bytes(self) -> Int {
   claim 0 <= result <= max_digit_count << 57
 
@@ -342,7 +345,7 @@ pub fn Wavelet.memory_bytes(self) -> Int {
   for depth, upper in @upper {
     invariant 0 <= total <= (depth + 1) << 57
 
-    total += upper.level.memory_bytes() + 8 * radix * upper.places.size
+    total += upper.level.memory_bytes() + place_bytes * radix * upper.places.size
   }
 
   total

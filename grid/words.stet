@@ -178,4 +178,9 @@ inline fn sum_words(words: Words, chosen: u64) -> Int {
   sum
 }
 
-pub fn WeightWords.memory_bytes(self) -> Size { 4 * half_block * (@lows.size + @highs.size) }
+// A word is a u32.
+const word_bytes = 4
+
+pub fn WeightWords.memory_bytes(self) -> Size {
+  word_bytes * half_block * (@lows.size + @highs.size)
+}
