@@ -204,9 +204,11 @@ fn Forecaster.oldest_deletion(
   proof lead_begins(@chunks, starts, wanted, count)
   while start < starts.size {
     invariant freed >= 0 and freed == freed_bytes(@chunks, deleted) and left <= count
-    invariant is_laid_out(deleted, starts, start) and deleted.size <= start
     invariant best_from(@chunks, starts, start, left) >= wanted - freed
     decreases starts.size - start
+
+    // The runs so far keep to the rules.
+    invariant is_laid_out(deleted, starts, start) and deleted.size <= start
 
     // No set that would do is older, so far.
     invariant leads(deleted, @chunks, starts, wanted, count, start, left)

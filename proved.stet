@@ -162,7 +162,6 @@ pub proof fn asking_for_nothing_gets_the_going_backups(
       and others_lost(deletion.runs, going, backups.backup_count) == 0
   } by {
     alone = going.map(backup => Run { first: backup, last: backup })
-    prove every backup: Int { runs.covers(alone, backup) == going.has(backup) }
     just_the_going_backups_are_allowed(alone, backups.backup_count, protected, gap_limit, going)
     prove forecaster.freed_bytes(backups.chunks, alone) >= 0
     going_backups_are_a_fixed_cost(going, backups.backup_count)

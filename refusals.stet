@@ -46,15 +46,12 @@ fn check_going_runs(is_going: [Bool], gap_limit: Int, going: ProofOnly<[Int]>) f
 
   var first = 0
   for end in 0..is_going.size + 1 {
+    // The backups in first..end are going, and no earlier run of going ones is too long.
     invariant 0 <= first <= end and are_all_going(first, end - 1, going)
     invariant every from in 0..first { not are_all_going(from, from + gap_limit, going) }
 
     if is_going.get(end) == true { continue }
-    prove not going.has(end)
-    if end - first > gap_limit {
-      prove going.has(first) and are_all_going(first, first + gap_limit, going)
-      fail :going_over_gap_limit(Run { first, last: end - 1 })
-    }
+    if end - first > gap_limit { fail :going_over_gap_limit(Run { first, last: end - 1 }) }
 
     first = end + 1
   }

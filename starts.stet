@@ -194,8 +194,5 @@ proof fn empty_runs_fit(starts: Starts, is_going: [Bool], gap_limit: Int?) {
   claim every start in 0..starts.size { not starts.is_too_long(start, 0, gap_limit) } by {
     first = starts.first_backup(start)
     prove are_all_marked(is_going, first, starts.backup_of(start) - 1)
-    if gap_limit is some(limit) and starts.is_too_long(start, 0, gap_limit) {
-      prove are_all_marked(is_going, first, first + limit)
-    }
   }
 }

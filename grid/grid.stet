@@ -214,8 +214,6 @@ fn Grid.add_band(edit self, edit rows: Rows, edit earlier_weights: [Int]) {
   // The columns after this band's last row have no weight yet.
   prove every x in end..earlier_weights.size {
     corner_weight(@points, x, end - 1) == corner_weight(@points, x, first_row - 1)
-  } by {
-    corner_is_empty(@points, @side, x, end - 1)
   }
 
   // The new band answers for its own rows.
@@ -226,17 +224,6 @@ fn Grid.add_band(edit self, edit rows: Rows, edit earlier_weights: [Int]) {
   // The tables only grew, so the earlier bands still answer for theirs.
   prove every y in 0..first_row {
     answers_row((old @bands)[y >> @band_bits], @samples, @wavelet.layout(), @band_bits, @points, y)
-  } by {
-    row_is_still_answered(
-      (old @bands)[y >> @band_bits],
-      old @samples,
-      @samples,
-      earlier_layout,
-      entries,
-      @band_bits,
-      @points,
-      y,
-    )
   }
 }
 

@@ -20,14 +20,6 @@ proof fn accepted_runs_fit(is_going: [Bool], going: [Int], gap_limit: Int?) {
   }
 
   claim going_runs_fit(is_going, gap_limit)
-
-  if gap_limit is some(limit) {
-    prove every first in 0..is_going.size {
-      if are_all_marked(is_going, first, first + limit) {
-        going.has(first) and are_all_going(first, first + limit, going)
-      }
-    }
-  }
 }
 
 // Before the other backup that's numbered `other`, a set has its others and all of the going ones.

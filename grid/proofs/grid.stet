@@ -2,22 +2,6 @@
 
 part of grid
 
-proof fn row_is_still_answered(
-  band: Band,
-  samples: [Sample],
-  more_samples: [Sample],
-  layout: [Section],
-  entries: [Entry],
-  band_bits: Shift,
-  points: [Point],
-  y: Size,
-) {
-  require answers_row(band, samples, layout, band_bits, points, y),
-    samples.is_prefix_of(more_samples)
-
-  claim answers_row(band, more_samples, with_section(layout, entries), band_bits, points, y)
-}
-
 proof fn column_is_sampled(
   column: ColumnEnd,
   entries: [Entry],
@@ -40,10 +24,4 @@ proof fn column_is_sampled(
   claim every y in first_row..end {
     agree_above(own, y, band_bits) and earlier + weight_up_to(own, y) == corner_weight(points, x, y)
   }
-}
-
-proof fn corner_is_empty(points: [Point], side: Int, x: Int, y: Int) {
-  require are_in_grid(points, side)
-
-  claim if x > y { corner_weight(points, x, y) == 0 }
 }
