@@ -10,6 +10,20 @@ cp "$package/package.stet" .
 # Adding runs the prover on every core, and the scripts beside this one have time limits.
 nice stet add "$package" backup/forecaster
 
+# Each example in README.md is a whole program, and the block after it has what it prints.
+awk '
+  /^```stet/ { file = "example_" ++count ".stet"; next }
+  /^```text/ { file = "example_" count ".txt"; next }
+  /^```/ { file = "" }
+  file { print > file }
+' "$package/README.md"
+
+for example in example_*.stet; do
+  mv "$example" main.stet
+  stet run main.stet > printed
+  diff "${example%.stet}.txt" printed
+done
+
 sed 's|^import forecaster|import backup/forecaster|' "$package/test/helpers.stet" > helpers.stet
 cat > main.stet <<'END'
 import ./helpers { readme_backups }

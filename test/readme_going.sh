@@ -1,21 +1,19 @@
 #!/bin/sh
-# Callers copy README.md's example of going backups, so this runs it as it's written there.
+# Callers copy README.md's first example, so this tries it with other amounts than its own.
 set -e
 mkdir -p tmp
 {
+  awk '/^```/ { if (blocks++) exit; next } blocks' README.md | sed '
+    s|^import backup/|import |
+    s|^fn main()|fn example(amount: Int)|
+    s|wanted = 700|wanted = amount|
+  '
   cat <<'END'
-import forecaster { Forecaster }
-import /test/helpers { readme_backups }
 
 fn main() {
-  backups = readme_backups()
-  for arg in Env.args() { example(backups, arg.to_int() else panic("not an amount")) }
+  for arg in Env.args() { example(arg.to_int() else panic("not an amount")) }
 }
-
-fn example(backups: Forecaster, amount: Int) {
 END
-  sed -n '/^\/\/ With the same eight backups/,/^```/p' README.md | sed '$d; s/700/amount/; s/^/  /'
-  echo '}'
 } > tmp/readme_going.stet
 stet build tmp/readme_going.stet --dev -o tmp/readme_going
 
