@@ -121,7 +121,7 @@ delete 1 to 2
 For a longer example, run `stet run demo/main.stet` in this folder.
 
 ## Speed
-Building from 100 million chunks in 3,650 backups takes about 2 s and 75 MB. A price then takes about 0.1 µs. A plan takes from a few milliseconds to 8 s, depending on how many backups it deletes and not on the number of chunks. bench/README.md has the measurements.
+Building from 100 million chunks in 3,650 backups takes about 2 s and 75 MB. A price then takes about 0.1 µs. A small plan takes milliseconds and the largest takes under a minute, however many chunks there are. bench/README.md has the measurements.
 
 Large plans beyond 3,650 backups have no promised time or memory. No plan stops at a deadline, such as that of `tasks.within`, so a server that needs a bound should call it in `tasks.isolated`, with a limit on processor time.
 
